@@ -1,0 +1,75 @@
+// Whether a run of syllables can be read aloud to a beat.
+import ./lexicon { Stress }
+
+pub type Beats = Int where 2 <= it <= 8
+type Stride = Int where 2 <= it <= 3
+type Lead = Int where 0 <= it <= 2
+
+// The stride is the number of syllables from beat to beat. The lead is those before the first beat.
+pub table Foot | stride: Stride | min_lead: Lead | max_lead: Lead {
+  trochee      | 2              | 0              | 0
+  iamb         | 2              | 1              | 1
+  anapest      | 3              | 1              | 2
+}
+
+pub data Meter { foot: Foot, beats: Beats }
+
+fn is_stressed(syllables: [Stress], at: Int) -> Bool {
+  0 <= at < syllables.size and syllables[at] is :strong | :heavy
+}
+
+// A reader will lift a weak syllable onto the beat, as in "rePORT to THE maCHINE", but not beside a
+// stressed one, and not at a gallop.
+fn can_take_beat(syllables: [Stress], at: Size, foot: Foot) -> Bool {
+  require at < syllables.size
+
+  if syllables[at] != :weak { return true }
+  foot != :anapest and not is_stressed(syllables, at - 1) and not is_stressed(syllables, at + 1)
+}
+
+fn scans_from(syllables: [Stress], meter: Meter, lead: Lead) -> Bool {
+  stride = meter.foot.stride
+  last_beat = lead + (meter.beats - 1) * stride
+  ends_on_beat = syllables.size == last_beat + 1
+  trails_off = syllables.size == last_beat + 2 and syllables[last_beat + 1] == :weak
+  if not (ends_on_beat or trails_off) or syllables[last_beat] == :weak { return false }
+
+  for at, syllable in syllables {
+    if (at + stride - lead) % stride == 0 {
+      if not can_take_beat(syllables, at, meter.foot) { return false }
+    } else if syllable == :strong {
+      return false
+    }
+  }
+
+  true
+}
+
+pub fn scans(syllables: [Stress], meter: Meter) -> Bool {
+  // No line is a foot too long or too short.
+  claim if result {
+    match meter.foot {
+      :trochee => 2 * meter.beats - 1 <= syllables.size <= 2 * meter.beats
+      :iamb => 2 * meter.beats <= syllables.size <= 2 * meter.beats + 1
+      :anapest => 3 * meter.beats - 1 <= syllables.size <= 3 * meter.beats + 1
+    }
+  }
+
+  // Nobody has to say "curTAIN" to keep time.
+  claim if result {
+    match meter.foot {
+      :trochee => is_strong_only_at(syllables, 2, 0)
+      :iamb => is_strong_only_at(syllables, 2, 1)
+      :anapest => is_strong_only_at(syllables, 3, 1) or is_strong_only_at(syllables, 3, 2)
+    }
+  }
+
+  scans_from(syllables, meter, meter.foot.min_lead)
+    or scans_from(syllables, meter, meter.foot.max_lead)
+}
+
+spec fn is_strong_only_at(syllables: [Stress], stride: Stride, offset: Int) -> Bool {
+  every at in 0..syllables.size {
+    if syllables[at] == :strong { at % stride == offset }
+  }
+}
