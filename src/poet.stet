@@ -38,7 +38,7 @@ fn find_rhymes(form: Form, candidates: [List<Text>], chosen: List<Text>) -> Stan
   next = candidates.get(chosen.size) else return stanza.check(form, chosen)
   for line in next {
     if not form.rhymes_after(chosen, line) { continue }
-    if find_rhymes(form, candidates, chosen + [line]) is some(found) { return found }
+    if find_rhymes(form, candidates, copy chosen + [line]) is some(found) { return found }
   }
 
   none

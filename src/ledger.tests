@@ -1,0 +1,13 @@
+test "offenses are struck off latest first, and only once" {
+  var ledger = Ledger()
+  _ = ledger.cite(0, "parking", 60)
+  _ = ledger.cite(1, "glowing", 25)
+  expect ledger.fine == 85
+
+  expect ledger.strike_latest()?.price == 25
+  expect ledger.fine == 60
+  expect ledger.strike_latest()?.price == 60
+  expect ledger.strike_latest() is none
+  expect ledger.fine == 0
+  expect ledger.citations.size == 2
+}
