@@ -1,0 +1,106 @@
+// What a seed settles before the night begins: the cast, the order of the paperwork, and what the
+// aurora will have to offer.
+import random
+import ./aurora { Apology, Color, Excuse, Place }
+
+// The aurora answers once an hour, from eleven o'clock until six.
+pub const answer_count = 8
+
+pub type Paper =
+  | announcement
+  | warning
+  | clamping
+  | witness
+  | complication  // the subplot begins
+  | resolution    // and ends, in a way that depends on that hour's answer
+  | fine
+  | summons
+  | search
+
+pub const first_offense = "parking with no permit shown"
+
+// What else he finds wrong with the aurora at first sight.
+pub table Defect | offense: Str {
+  height         | "being over seven feet"
+  lights         | "leaving all your headlights on"
+  entry          | "entering from overhead"
+  plates         | "having neither number plate"
+  lines          | "billowing across the lines"
+}
+
+// How he tries to clamp it.
+pub table Attempt | offense: Str {
+  ladder          | "being out of ladder range"
+  puddle          | "slipping through a lawful clamp"
+  foot            | "causing staff to clamp themselves"
+  kite            | "making off with one good clamp"
+}
+
+pub table Subplot | first_title: Str        | second_title: Str         | offense: Str {
+  audit           | "Memo from Head Office" | "Minutes of a Site Visit" | "ruining the monthly graph"
+  tow             | "Request for Removal"   | "Contractor's Report"     | "wasting a contractor's time"
+  coach           | "Unlawful Assembly"     | "Dispersal Order"         | "drawing an unlicensed crowd"
+  geese           | "Further Arrivals"      | "Notice to Quit (Geese)"  | "leading honest geese astray"
+  machine         | "Fault Report"          | "Engineer's Findings"     | "flirting with the pay machine"
+  kenneth         | "Disputed Jurisdiction" | "Result of Arbitration"   | "seeing other parking staff"
+}
+
+pub const drivers: List<Text> = [
+  "Maureen", "Derek", "Brenda", "Tariq", "Magda", "Winston", "Janice",
+]
+
+const attendants: List<Text> = ["N. Tubb", "A. Pargeter", "L. Okoro", "R. Thrupp", "G. Mistry"]
+const depots: List<Text> = ["Gasworks Lane", "Cold Harbour", "Nether Sludding", "Viaduct Road"]
+
+pub data Plot {
+  depot: Text,
+  attendant: Text,
+  driver: Text,
+  defect: Defect,
+  attempt: Attempt,
+  subplot: Subplot,
+  papers: List<Paper>,  // by hour
+  // The rest are in the order in which the aurora would use them.
+  excuses: List<Excuse>,
+  apologies: List<Apology>,
+  colors: List<Color>,
+  places: List<Place>,
+}
+
+fn pick<T: Copy>(edit rng: random.Rng, items: [T]) -> T {
+  rng.choice(items) else panic("there's always something to pick")
+}
+
+fn running_order(edit rng: random.Rng) -> List<Paper> {
+  var middle: List<Paper> = [:complication, :resolution]
+  middle.insert(rng.below(3), :clamping)
+  middle.insert(rng.below(4), :witness)
+  [:announcement, :warning, middle[0], middle[1], middle[2], middle[3], :fine, :summons, :search]
+}
+
+pub fn draw(edit rng: random.Rng) -> Plot {
+  // Every paper has an hour of its own, and the night ends with the Sun and the rule book.
+  claim result.papers.size == answer_count + 1
+  claim every paper: Paper { result.papers.has(paper) }
+  claim result.papers[6] == :fine and result.papers[7] == :summons and result.papers[8] == :search
+
+  var places = List<Place>()
+  for reach in 1..=answer_count {
+    places.push(pick(edit rng, Place.all.filter(place => place.reach == reach)))
+  }
+
+  Plot {
+    depot: pick(edit rng, depots),
+    attendant: pick(edit rng, attendants),
+    driver: pick(edit rng, drivers),
+    defect: pick(edit rng, Defect.all),
+    attempt: pick(edit rng, Attempt.all),
+    subplot: pick(edit rng, Subplot.all),
+    papers: running_order(edit rng),
+    excuses: rng.sample(Excuse.all, answer_count),
+    apologies: rng.sample(Apology.all, answer_count),
+    // The aurora starts out green, so that comes round last.
+    colors: rng.sample(Color.all, Color.all.size).sorted_by(color => color == :green),
+    places,
+  }
+}
