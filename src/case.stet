@@ -1,0 +1,164 @@
+// The rules of the case: what each answer costs, what the attendant remembers, and how far the
+// lights have got to him. Nothing here is in verse.
+import random
+import ./aurora { Answer, Color, Excuse, Move, Place }
+import ./ledger { Citation, Hour, Ledger, Price }
+import ./plot { Paper, Plot, answer_count }
+
+// The itemized fine is served at this hour, and after it he cites and strikes off nothing.
+pub const fine_hour = 6
+
+// Each of these can be said in three syllables, as "twenty pounds" or "twenty-five" can.
+pub const tariff: List<Price> = [
+  13, 14, 15, 16, 17, 18, 19, 20, 21, 22, 24, 25, 28, 30, 32, 33, 35, 36, 39, 40, 42, 45, 48, 50,
+  51, 55, 60, 64, 65, 69,
+]
+
+pub type Response = cited(Citation) | struck(Citation) | overlooked
+
+// `further` is an offense that the hour's paper cites, whatever the answer was.
+pub data Turn { answer: Answer, response: Response, further: Citation? }
+
+pub table Register | rank: Int {
+  plain            | 0
+  stirred          | 1
+  rapt             | 2
+}
+
+pub type Case {
+  pub readonly plot: Plot,
+  pub readonly turns: List<Turn>,
+  pub readonly ledger: Ledger,
+  glow: Int,
+  rng: random.Rng,
+}
+  claim @turns.size <= answer_count
+  claim 2 * @turns.size <= @glow <= 4 * @turns.size
+
+fn draw_price(edit rng: random.Rng) -> Price { tariff[rng.below(tariff.size)] }
+
+pub fn Case.new(take rng: random.Rng) -> Case {
+  drawn = plot.draw(edit rng)
+  var opened = Ledger()
+  _ = opened.cite(0, plot.first_offense, draw_price(edit rng))
+  _ = opened.cite(0, drawn.defect.offense, draw_price(edit rng))
+  Case { plot: drawn, turns: [], ledger: opened, glow: 0, rng }
+}
+
+pub fn Case.hour(self) -> Hour { @turns.size }
+pub fn Case.is_closed(self) -> Bool { @turns.size == answer_count }
+pub fn Case.paper(self) -> Paper { @plot.papers[@hour()] }
+pub fn Case.count(self, move: Move) -> Int { @turns.count(turn => turn.answer.move() == move) }
+
+// Returns the move that the aurora has made most often, and of those that tie, the latest.
+pub fn Case.habit(self) -> Move? {
+  most = Move.all.map(move => @count(move)).max()
+  @turns.map(turn => turn.answer.move()).last_where(move => @count(move) == most)
+}
+
+// Returns the colors that the aurora has changed to, in order.
+pub fn Case.colors(self) -> List<Color> {
+  @turns.filter_map(turn => if turn.answer is :color(color) { color } else { none })
+}
+
+pub fn Case.color(self) -> Color { @colors().last() else :green }
+
+// Returns how far the aurora has spread, or none if it's only over the car park.
+pub fn Case.place(self) -> Place? {
+  @turns.filter_map(turn => if turn.answer is :spread(place) { place } else { none }).last()
+}
+
+// Returns the excuse that was given at this hour, if there was one.
+pub fn Case.excuse_at(self, hour: Int) -> Excuse? {
+  claim every excuse: Excuse {
+    (result == excuse) == (1 <= hour <= @turns.size and @turns[hour - 1].answer == :appeal(excuse))
+  }
+
+  if 1 <= hour <= @turns.size and @turns[hour - 1].answer is :appeal(excuse) { return excuse }
+  none
+}
+
+pub fn Case.excuses(self) -> List<Excuse> {
+  // The evidence is every excuse that was given, and no other.
+  claim every excuse: Excuse {
+    result.has(excuse) == @turns.any(turn => turn.answer == :appeal(excuse))
+  }
+
+  @turns.filter_map(turn => if turn.answer is :appeal(excuse) { excuse } else { none })
+}
+
+pub fn Case.register(self) -> Register {
+  // However meek the aurora has been, he's in raptures by the time that he summons the Sun.
+  claim if @turns.size > fine_hour { result == :rapt }
+
+  if @glow < 6 { :plain } else if @glow < 14 { :stirred } else { :rapt }
+}
+
+// Returns the color that the aurora has gone longest without.
+fn Case.next_color(self) -> Color {
+  worn = @colors()
+  stalest = @plot.colors
+    .filter(color => color != @color())
+    .min_by(color => worn.find_last_where(other => other == color) else -1)
+  stalest else panic("there's more than one color")
+}
+
+// Returns what the aurora would answer this hour, if it made this move.
+pub fn Case.offer(self, move: Move) -> Answer {
+  require not @is_closed()
+
+  match move {
+    :appeal => :appeal(@plot.excuses[@count(move)])
+    :apologize => :apologize(@plot.apologies[@count(move)])
+    :color => :color(@next_color())
+    :spread => :spread(@plot.places[@count(move)])
+  }
+}
+
+table brightening(move: Move) -> Int {
+  :appeal or :apologize => 2
+  :color                => 3
+  :spread               => 4
+}
+
+// He accepts an apology, unless he accepted one the hour before.
+fn Case.is_forgiving(self) -> Bool { @turns.last()?.response is not some(:struck(_)) }
+
+fn further_offense(drawn: Plot, paper: Paper) -> Text? {
+  match paper {
+    :clamping => drawn.attempt.offense
+    :complication => drawn.subplot.offense
+    :announcement | :warning | :witness | :resolution | :fine | :summons | :search => none
+  }
+}
+
+pub fn Case.answer(edit self, answer: Answer) {
+  require not @is_closed()
+
+  // The answer goes on the record, and nothing before it is forgotten.
+  claim @turns.size == (old @turns).size + 1
+  claim @turns[..@turns.size - 1] == old @turns and @turns[@turns.size - 1].answer == answer
+
+  // Once the fine has been served, it's final.
+  claim if (old @turns).size >= fine_hour { identical(@ledger, old @ledger) }
+
+  // He never calms down.
+  claim @register().rank >= (old self).register().rank
+
+  hour: Hour = @hour() + 1
+  var turn = Turn { answer, response: :overlooked, further: none }
+  if hour <= fine_hour {
+    turn.response = if answer is :apologize(_) and @is_forgiving() {
+      :struck(@ledger.strike_latest() else panic("he cites something between any two pardons"))
+    } else {
+      :cited(@ledger.cite(hour, answer.offense(), draw_price(edit @rng)))
+    }
+
+    if further_offense(@plot, @plot.papers[hour]) is some(offense) {
+      turn.further = @ledger.cite(hour, offense, draw_price(edit @rng))
+    }
+  }
+
+  @turns.push(turn)
+  @glow += brightening(answer.move())
+}

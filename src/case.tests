@@ -1,0 +1,38 @@
+fn after(seed: Int, moves: [Move]) -> Case {
+  var played = Case(random.new(seed))
+  for move in moves { played.answer(played.offer(move)) }
+  played
+}
+
+test "an apology strikes off the latest offense, but not twice running" (seed: Int) {
+  played = after(seed, [:spread, :apologize, :apologize, :apologize])
+  :struck(forgiven) = played.turns[1].response else panic("the first apology is accepted")
+  expect forgiven.offense == played.plot.places[0].offense
+  expect played.turns[2].response is :cited(_)
+  expect played.turns[3].response is :struck(_)
+}
+
+test "the first offense always stands, and the fine can be said" (seed: Int, moves: [Move; 8]) {
+  played = after(seed, moves)
+  expect played.is_closed()
+  expect not played.ledger.citations[0].is_struck
+  expect 13 <= played.ledger.fine <= 690
+}
+
+test "spreading carries him away sooner than appealing does" {
+  expect after(0, [:spread, :spread, :spread, :spread]).register() == :rapt
+  expect after(0, [:appeal, :appeal, :appeal, :appeal]).register() == :stirred
+  expect after(0, [:appeal, :appeal]).register() == :plain
+}
+
+test "the color on offer is never the one that's showing" (seed: Int) {
+  played = after(seed, List.filled(each(0..8), Move.color))
+  expect played.offer(:color) != :color(played.color())
+  expect Set.of(played.colors()).size == played.turns.size
+}
+
+test "a tie for the aurora's habit goes to the later move" {
+  expect after(0, []).habit() is none
+  expect after(0, [:spread, :spread, :appeal]).habit() == :spread
+  expect after(0, [:appeal, :spread, :spread, :appeal, :color]).habit() == :appeal
+}
