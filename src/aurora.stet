@@ -13,7 +13,7 @@ pub table Excuse | quote: Str                         | offense: Str {
   sister         | "it was all your sister's fault"   | "slandering the Southern Lights"
   breakdown      | "you had simply broken down"       | "flashing hazards at the Moon"
   friend         | "you were waiting for a friend"    | "loitering with bright intent"
-  sign           | "you had failed to see the sign"   | "shining without due regard"
+  sign           | "you had failed to see the sign"   | "shining in a reckless way"
   change         | "you had gone to get some change"  | "tendering a shooting star"
   god            | "you were just an Act of God"      | "trading on a famous name"
   charged        | "you were charged before you came" | "using physics on the staff"

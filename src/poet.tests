@@ -1,3 +1,9 @@
+import ./aurora { Apology, Color, Excuse, Place }
+import ./case
+import ./facts as phrased
+import ./money
+import ./plot { Attempt, Defect, Subplot }
+
 fn draft_lines(source: Str, facts: [Fact], seed: Int) -> List<Text>? {
   var poet = Poet(random.new(seed))
   poet.draft(book.parse("== sample : memo\n{source}")[0], facts)?.lines
@@ -29,4 +35,73 @@ test "one pattern gives different stanzas for different seeds" {
   }
 
   expect stanzas.size >= 12
+}
+
+fn all_offenses() -> List<Text> {
+  var names: List<Text> = [plot.first_offense]
+  for row in Excuse.all { names.push(row.offense) }
+  for row in Apology.all { names.push(row.offense) }
+  for row in Color.all { names.push(row.offense) }
+  for row in Place.all { names.push(row.offense) }
+  for row in Defect.all { names.push(row.offense) }
+  for row in Attempt.all { names.push(row.offense) }
+  for row in Subplot.all { names.push(row.offense) }
+  names
+}
+
+// Returns everything that a case could put in a blank.
+fn possible_facts(blank: Blank) -> List<Fact> {
+  match blank {
+    :offense => all_offenses().map(name => Fact { blank, phrasings: [name] })
+    :price => case.tariff.map(price => Fact { blank, phrasings: money.phrasings(price) })
+    :total => List.filled_by(690 - 12, above => phrased.total(13 + above))
+    :excuse => Excuse.all.map(given => phrased.excuse(given))
+    :then => List.filled_by(9, hour => phrased.time(hour))
+    :color | :hue => Color.all.flat_map(worn => phrased.color(worn)).filter(f => f.blank == blank)
+    :was => Color.all.map(worn => phrased.former_color(worn))
+    :driver => plot.drivers.map(name => phrased.driver(name))
+  }
+}
+
+// Returns every combination of facts for the blanks that a pattern has.
+fn situations(pattern: Pattern) -> List<List<Fact>> {
+  source = pattern.lines.map(wordings => wordings.join(" ")).join(" ").lower_ascii()
+  var found: List<List<Fact>> = [[]]
+  for blank in Blank.all {
+    if not source.contains("\{{blank.name}}") { continue }
+    possible = possible_facts(blank)
+    found = found.flat_map(others => possible.map(fact => copy others + [fact]))
+  }
+
+  found
+}
+
+test "every pattern rhymes and scans, whatever the facts of the case" {
+  set_time_limit(120s)
+  var poet = Poet(random.new(0)), failures = List<Text>()
+  for pattern in book.patterns {
+    if situations(pattern).first_where(facts => poet.draft(pattern, facts) is none) is some(facts) {
+      failures.push("{pattern.lines[0][0]} {facts.map(fact => fact.phrasings[0])}")
+    }
+  }
+
+  expect failures == []
+}
+
+// The search would quietly pass over an alternative that limps or has no rhyme.
+test "every wording in the book can be used" {
+  set_time_limit(120s)
+  var poet = Poet(random.new(0)), unusable = List<Text>()
+  for pattern in book.patterns {
+    possible = situations(pattern)
+    for at, wordings in pattern.lines {
+      for wording in wordings {
+        var forced = copy pattern
+        forced.lines[at] = [wording]
+        if possible.all(facts => poet.draft(forced, facts) is none) { unusable.push(wording) }
+      }
+    }
+  }
+
+  expect unusable == []
 }

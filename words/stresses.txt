@@ -21,3 +21,41 @@ FIG.ure FIND FLASK HEARSE ~here HUT ~i'm ~i've LE.ni.ent LI.brar.y LIT.tle LO.ca
 MI.cro.~phone MIN.utes MO.bile MOR.ris NA.ture ~near o'.CLOCK ~off PEN PIE PLEAS.ant PUT re.LA.tions
 re.VERSE SEEN SEV.en SHUT SIM.ple SIX SIX.ty START.ing TAB.ard TAKE TEN TICK.et.ed ~till TOLD TORCH
 TWO USE ven.TRIL.o.quists VERSE ~who WRIT.ing
+
+# Offenses, prices and citations
+a.BOVE ac.CEPT a.CROSS ACT ADD ADD.ed a.FRAID AG.gra.~vat.ed ~all a.LOUD al.READ.y a.MONG ASK
+a.STRAY at.TEND.ant's BACK.ing BADGE BAY BAYS BEAM be.CAUSE be.FORE BE.ing BELL BELT BENT BEST
+BET.ter BILL BIL.low.ing BISH.op BLOCK.ing BLOWN BLUE BLUNT BLUR BLUSH.ing BOL.lards BOOK BOOKED BOX
+BOX.ing BRIB.ing BRIGHT BRO.ken BULK BURN.ing BY.~pass CAME CAN.celed ~can.~not CAR.pet CASH
+cash.IER CAUS.ing CAVED CER.tain CHAIR.man's CHANGE CHARGE CHARGED CLAMP CLIP.ping CLOSED COAT CODE
+COLO.nel COMES COM.ment CON.se.~crat.ing con.SENT con.TRAC.tor's ~con.tra.VEN.tions COP.y COST COUGH
+COULD.n't COV.er.ing CRIME CROWD CRY CURT.sy.ing DAMP DARK DASH DEAN DEBT DEN.nis ~dip.lo.MAT.ic
+DIS.~count dis.PLAY DODGE ~does ~don't DOR.is DOU.ble DOWN DRAW.ing DRIFT.ing DROPPED DROP.ping DUE
+EAT EIGHT ~eigh.~teen EIGHT.y EL.se's EMP.tied END EN.ter.ing EV.er EV.ery EV.ery.~where FACE FAILED
+FALLS FA.mous FAN.cy FAULT FEE FEET FIFE ~fif.~teen FIF.ty FI.nal FINE FINNS FIVE FLAG FLA.grant
+FLAME FLASH.ing FLIRT.ing FLOOD FORC.ing FOR.eign FORG.ing for.GIVE FORT.night FOR.ty FOUR FREE
+FRIEND FRONT FROST FULL FUN.ny FUR.ther GAP GATES GEESE GET GILD.ing GO GOD GONE GOOD GOODS GRAPH
+GROUND HALF HAND.~brake HAP.pen.ing HAS.n't HAVE.n't HAV.ing HAZ.ards HEAD.~lights HEAR
+HEM.i.~sphere HIGH.est HOG.ging HOLD HON.est HOV.er.ing HUM.ming HUN.dred ~i'll il.LE.gal in.TENT
+i.RON.ic ~it's ~just KEEP KEEP.ing KNELT LAD.der LANE LANES LAW.ful LEAD.ing LEAV.ing LEEKS LET
+LIGHT LIGHT.ning LIGHTS LIKE LINE LINES LIN.ing LIVE LOI.ter.ing LONG LOOK.ing LOVE.ly MADE MAKE
+MAK.ing MAR.ket MAT.ter MAUVE MAY.be MID.~wife MINE MO.ment MONTH.ly MOON MOOR.ing MOORS MORE MUSE
+MUST NAME NEI.ther NEV.er NIGHT NINE ~nine.~teen NINE.ty NOR.dic NOTE NOTH.ing ~now NUM.ber O oc.CUR
+OF.fi.cer of.FI.cial ONCE ~one ON.ly ON.~set o.RI.on's OTH.er OUGHT O.ver O.ver.~flow ~o.ver.HEAD
+~o.ver.STAY.ing ~o.ver.STIM.u.~lat.ing PAD PAID PA.pers PA.per.~work PARKED PARK.ing PART pa.TROL
+PAY PAY.a.ble PEEL PEO.ple's PHYS.ics PIES PINK PLATE PLATES PLEASE PLEI.a.~des POLE POS.ing POUNDS
+pre.CISE PRES.ent PROB.a.bly PRO.tons PROUD PUT.ting QUEUE QUI.et RANGE re.CEIVED re.GARD re.GRET
+~reg.u.LA.tions re.TAIN RIB.bons RIGHT.ly RING RI.val's ROAD ROOF RU.in.ing RULED RUN SAME
+sas.KATCH.e.~wan SAY SCHED.ule SCRAWL SCROLL SEAS SEE SEE.ing SENSE SER.aphs SET SEV.en.~teen
+SEVEN.ty se.VERE ~shall SHAME SHEET SHIN.ing SHIP.ping SHOOT.ing SHORT.ly SHOW SHOW.ing SIGN SIGNED
+SIGNS SIM.ply ~since SING SIS.ter's ~six.~teen SLAN.der.ing SLIP.ping SNOW ~some SOME.~how SOME.one
+SOME.one's SOME.thing SOME.~where SOUND.ing SOUTH.ern SPACE SPAC.es SPILLED STAFF STAMP STAND.ing
+STAR STATE STATES STAY.ing STICK.y STILL STORE STRANGE STRUCK ~such TAK.en TAK.ing TAM.per.ing
+TAR.iff TAX.i.ing TEA TELL TEN.der.ing ~that's ~them them.SELVES ~then ~there ~there's ~they ~they'll
+THINK ~thir.~teen THIR.ty THREE THRONES ~through TICKED TICK.et TICK.ets TIME TIP.ping to.GETH.er
+TOO TOT.ted TOUCHED TOW.er.ing TOWN TRAD.ing TRAF.fic TRES.pass.ing TRIPPED TURN.ing TWELVE TWEN.ty
+TWICE UN.der un.FURLED un.LI.censed ~un.re.PENT.ant US.ing VANS VE.hi.cles VER.y VOICE VOL.vo
+WAIT.ing WAIVED WAK.ing WALL WAST.ing WATCHED WAY WELL WHALES WHAT ~when ~which ~while WHOLE
+WILL.ful WIND WIN.dow WISH with.IN with.OUT WORK.ing WORLD ~would WRITE WRONG YARD YEL.low ~you'd
+~you're ZONE
+PER.mit RECK.less SHOWN
