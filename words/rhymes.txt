@@ -2,39 +2,67 @@
 # Words joined by = also share the consonants before that vowel, so they echo and don't rhyme.
 # A spelling has one entry, so the verse may rhyme "row" only with "go", for example.
 
-add had
+above love
+add bad had pad
 afraid paid
 again men pen ten then
+all scrawl tall wall
 aloud proud
+bay display
+be dundee fee free me sea=see tea
+bear care fair hair
 bell well
 belt knelt
-bill still
-blue due queue
+bill hill still will
+blaze days
+blue do due queue through view yew
 blunt front
 blur occur
+brief overleaf
 but hut shut
 canteen=fourteen green machine
 cash dash
 cashier hear=here severe
 caved waived
 change strange
+chest vest
 coat note
 code road
 cough off
 crime time
 damp stamp
+date eight gate
 debt set
+done none
+down town
+dry sky
 eat sheet
 eleven heaven
-fee free me tea
+fed shed
 fine line mine sign
+flame name same shame
+fold gold
+found unbound
 four more
-gates states
-go snow so
+gates plates states
+go low no oh snow so
+good would
+goods woods
+hat that
+have lav
 hearse reverse=verse
+ice precise twice
+knees squeeze
+left theft
+life wife
 long wrong
+loose use
+outside wide
+pales wales
 patrol pole
-precise twice
-same shame
-scrawl wall
+photograph staff
+read speed
+rude viewed
+sail veil
+shape tape
 unfurled world

@@ -59,3 +59,26 @@ WAIT.ing WAIVED WAK.ing WALL WAST.ing WATCHED WAY WELL WHALES WHAT ~when ~which 
 WILL.ful WIND WIN.dow WISH with.IN with.OUT WORK.ing WORLD ~would WRITE WRONG YARD YEL.low ~you'd
 ~you're ZONE
 PER.mit RECK.less SHOWN
+
+# Defects, and remarks for office use
+ad.MIT af.FECT.ed AL.so AL.ways AM.ber an.OTH.er AN.y AN.y.~one a.ROUND ar.RIVE AR.rows ART at.TACH
+au.RO.ra AZ.ure BAD BAN.ner BAR BAR.ri.er BAT.ter.y BEAR be.HOLD BER.yl BINS BIT BLAZE BREAK.age
+BRIEF BRING BULB BUSH BUSI.ness BUT.toned BY.~laws CARE CAUSED CHEST COLD COL.or COME COM.ments
+CON.cert con.DI.tion CONES con.FIRM ~con.stel.LA.tions CON.tra.ry COR.al cor.REC.tions COURS.es
+CRIM.son CROSS.~word DAM.age DATE DAYS DEALT de.SCRIBE de.SCRIP.tion DID.n't DIE DOES.n't DOG DONE
+DRAW DRY dun.DEE DU.ty EDGE EF.fort EN.trance e.QUIP.ment es.TAB.lished ES.ti.~mat.ed E.ven
+EV.i.dence EX ex.ACT.ly ex.ALT.ed ex.CEED EYE.~sore FACT FAIR FAR.oe FA.ther FED FLAT FLOOD.~lights
+FOL.low FORM FOUND GATE GLEAM.ing GOLD GUARD HAD.n't HAIR HARP HAT HEAD.~room HEIGHT HILL his
+HORSE.~box ~how HUMPS ICE i.NI.tial ~in.SIDE in.SIST IN.terest in.VOLVED IS.lands IS.n't JEAN KNEES
+KNOWN LAID LARGE.ly LAV LEAVE LEFT LIFE LIKED LI.lac LIT.ter LOAD lo.CA.tion LOOKED LOOSE LOST LOVE
+LOW MAN MAR.ble MARK.ings MEAS.ure MEAS.ured MEM.ber MILES MINT MOD.el MOUTH MOVES MUCH NEAT.er NEED
+NICE NONE NORTH NOR.ther.ly NOT.ing ob.SERVE ob.SERV.ing OH ~out.SIDE ~o.ver.LEAF OWN PAINT PAINT.ed
+PAINT.~work PALES PAL.lets PAR.al.~lel PARK.est PER.son PER.sons PHO.to.~graph POR.tion po.SI.tion
+POUR.ing PRINT PSALMS PUD.dles PUR.ple QUAN.ti.ty QUITE RAMPS RATH.er READ REA.son REC.ord RED
+re.PORTS re.TURNED RISE RIV.er ROOFED RO.ta ROUND RUDE SAID SAIL SEA SEEMED SHAPE ~she SHED SHEEN
+SHEETS SHIP ~should SIGHT SIG.nal.ing SIL.ver SIT.ting SKIPS SKY SKY.~light SLOW.ly SPEED SPENT
+SQUEEZE STARS STAYED STOOD SUR.face SYS.tem TALL TAPE TAR.mac TAR.mac's TEL.e.~phoned THANK THEFT
+~they're ~thou TRAN.sit TRIED TROL.ley TROU.ble TRUM.pets TURNED un.BOUND un.BRIDGED un.SPEAK.a.ble
+UP.ward USED VAL.ley VAL.ue VE.hi.cle VEIL VEST VIEW VIEWED VIS.it WAK.en WALES WALKED WAS.n't
+WA.tered WEATH.er WENT ~where WHITE ~whom WIDE WID.er WIDTH WIFE WIT.nessed WOLF WOODS WRIT.ten YES
+YEW
