@@ -1,5 +1,5 @@
 // What the attendant writes each hour: which passages, in what order, and from which facts.
-import ./case { Case }
+import ./case { Case, Turn }
 import ./facts
 import ./ledger { Citation }
 import ./poet { Poet }
@@ -7,6 +7,9 @@ import ./stanza { Stanza }
 
 // The stanzas of one paragraph are printed with no gap between them.
 pub data Section { title: Text, paragraphs: List<List<Stanza>> }
+
+// An excuse is quoted back this many hours after it's given, if the night lasts that long.
+const evidence_delay = 2
 
 fn cite(edit poet: Poet, case: Case, citation: Citation) -> Stanza {
   poet.compose("cite.{case.register().name}", facts.citation(citation))
@@ -23,6 +26,32 @@ fn announcement(edit poet: Poet, case: Case) -> Section {
   Section { title: "Announcement", paragraphs: [stanzas] }
 }
 
+fn reaction(edit poet: Poet, turn: Turn) -> Stanza {
+  match turn.answer {
+    :appeal(excuse) => poet.compose("appeal.{excuse.name}")
+    :apologize(apology) => poet.compose("apology.{apology.name}")
+    :color(color) => poet.compose("color.{color.name}")
+    :spread(place) => poet.compose("spread.{place.name}")
+  }
+}
+
+fn reply(edit poet: Poet, case: Case, turn: Turn) -> Section {
+  var stanzas: List<Stanza> = [reaction(edit poet, turn)]
+  stanzas.push(match turn.response {
+    :cited(citation) => cite(edit poet, case, citation)
+    :struck(citation) => poet.compose("strike", facts.citation(citation))
+    :overlooked => poet.compose("overlook")
+  })
+
+  earlier = case.hour() - evidence_delay
+  if case.excuse_at(earlier) is some(excuse) {
+    passage = "evidence.{turn.answer.move().name}"
+    stanzas.push(poet.compose(passage, [facts.excuse(excuse), facts.time(earlier)]))
+  }
+
+  Section { title: "In Reply", paragraphs: [stanzas] }
+}
+
 fn remark(edit poet: Poet, case: Case) -> Section {
   aside = poet.compose("remark.{case.register().name}", facts.color(case.color()))
   Section { title: "For Office Use Only", paragraphs: [[aside]] }
@@ -30,5 +59,6 @@ fn remark(edit poet: Poet, case: Case) -> Section {
 
 // Writes the notice for the case's latest hour.
 pub fn write(edit poet: Poet, case: Case) -> List<Section> {
-  [announcement(edit poet, case), remark(edit poet, case)]
+  turn = case.turns.last() else return [announcement(edit poet, case), remark(edit poet, case)]
+  [reply(edit poet, case, turn), remark(edit poet, case)]
 }

@@ -1,4 +1,5 @@
 import random
+import ./aurora { Move }
 
 fn text_of(sections: [Section]) -> Text {
   stanzas = sections.flat_map(section => section.paragraphs.flat_map(paragraph => paragraph))
@@ -18,4 +19,23 @@ test "the announcement opens as the spec does, and cites two offenses" (seed: In
     kindly fold it out of Heaven and report to the machine.
     """)
   expect opened.ledger.citations.count(cited => mentions(notice, cited.offense)) == 2
+}
+
+// Returns the case after these moves, and the notice for each hour.
+fn play(seed: Int, moves: [Move]) -> (Case, List<List<Section>>) {
+  var poet = Poet(random.stream(seed, 1)), played = Case(random.new(seed))
+  var written: List<List<Section>> = [write(edit poet, played)]
+  for move in moves {
+    played.answer(played.offer(move))
+    written.push(write(edit poet, played))
+  }
+
+  (played, written)
+}
+
+test "an excuse is quoted back two hours later" (seed: Int) {
+  (played, written) = play(seed, [Move.appeal; 8])
+  for hour in 1..=6 {
+    expect mentions(written[hour + 2], played.excuses()[hour - 1].quote)
+  }
 }

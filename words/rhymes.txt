@@ -4,59 +4,72 @@
 
 above love
 add bad had pad
-afraid paid
+afraid cascade displayed paid
 again men pen ten then
+ago=go know=no low oh snow so
+air anywhere=where bear care fair hair there
 all scrawl tall wall
 aloud proud
+amount count
+arrived survived
 bay display
-be dundee fee free me sea=see tea
-bear care fair hair
+be dundee fee free me plea sea=see tea three
+before=for=four drawer more swore
 bell well
 belt knelt
+bend friend
 bill hill still will
 blaze days
 blue do due queue through view yew
 blunt front
 blur occur
+both oath
 brief overleaf
 but hut shut
 canteen=fourteen green machine
 cash dash
-cashier hear=here severe
+cashier deer hear=here severe year
 caved waived
 change strange
 chest vest
+claim flame frame name same shame
 coat note
-code road
+code load road
+complete eat receipt sheet
 cough off
 crime time
 damp stamp
-date eight gate
+date eight gate weight
 debt set
-done none
-down town
+disguise lies
+dog log
+done none one sun
+down gown town
 dry sky
-eat sheet
 eleven heaven
-fed shed
+face space
+fed instead led said shed
+file pile
 fine line mine sign
-flame name same shame
 fold gold
 found unbound
-four more
 gates plates states
-go low no oh snow so
 good would
 goods woods
 hat that
 have lav
 hearse reverse=verse
+hot slot
 ice precise twice
+immune moon
+ink think
 knees squeeze
 left theft
 life wife
 long wrong
 loose use
+mouth south
+on swan
 outside wide
 pales wales
 patrol pole
@@ -65,4 +78,5 @@ read speed
 rude viewed
 sail veil
 shape tape
+translating waiting
 unfurled world

@@ -82,3 +82,21 @@ SQUEEZE STARS STAYED STOOD SUR.face SYS.tem TALL TAPE TAR.mac TAR.mac's TEL.e.~p
 UP.ward USED VAL.ley VAL.ue VE.hi.cle VEIL VEST VIEW VIEWED VIS.it WAK.en WALES WALKED WAS.n't
 WA.tered WEATH.er WENT ~where WHITE ~whom WIDE WID.er WIDTH WIFE WIT.nessed WOLF WOODS WRIT.ten YES
 YEW
+
+# Appeals and evidence
+a.BOUT ac.CORD.ing A.cre.age AG.es AG.i.~tat.ed a.GO AIR a.MOUNT AN.y.~where ar.RIVED as.SURED
+at.TACHED aus.TRA.lis AU.thor a.WARE ~back.~date BAG be.COME BEND BIL.lion BLEW BOTH BOUND
+BREAK.~downs BROUGHT CALLED cas.CADE CHANG.ing CLAIM COM.et COM.ing com.PLETE com.POSED con.FESS.ing
+CON.tact CON.ti.nents con.TIN.ues con.TROL COUNT COURT CUL.pa.ble DEER de.LIV.er.ies DIF.ferent
+dis.GUISE dis.PLAYED DOCK.et DO.ing DRAWER EAR.li.er ELSE EM.bas.sy e.NOR.mous EN.ter EN.tered
+ER.ror EV.ery.~bod.y's ex.PLAIN FA.vor.ite FILE FOND FOOT for.GOT.ten FRAME GAS GET.ting GOWN
+GUILT.y HAZ.ard HEARD ~her HOME HOPED HOT HOUR HOURS HOV.er.~craft how.EV.er ~i'd im.MUNE
+in.AD.e.quate INK in.STEAD KNOW LARS LED LIES LIT LIVES LOCKED LOG LOT main.TAINED ME.te.or
+ME.te.ors ME.ter MONTHS MOV.ing MUD.dled my.SELF NEED.ed NEW nor.WE.gians NOTE.~book OATH ODD
+OP.er.~a.tor our OUT.er OUT.fits PAR.ti.cles PAY.ment PEN.guin PILE PLEA POS.i.tive RA.di.ance
+re.CEIPT REC.ords re.FER ~reg.u.LA.tion re.TURN RO.mans RUNG SAND.wich SAYS SCHEME'S SEALED
+SEN.tence SEP.arate SET.tled SIGN.age SIS.ter SLOT SO.lar SOR.ry SOUTH SPO.ken STAR.tle STATE.ment
+STO.ry's SUN sup.PORT SURE sur.VIVED SWAN SWE.den SWORE THING ~though THOUGHT TONS TOOK
+TRAM.po.~lines trans.LAT.ing TRI.an.gle TRIP.li.cate TRUST un.LIM.it.ed WASH WEIGHT WEREN'T ~what's
+~where's ~why WON.der WROTE YEAR ~yet ~you've
+DOT pre.CISE.ly SHARP STROKE
