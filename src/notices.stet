@@ -37,6 +37,10 @@ fn reaction(edit poet: Poet, turn: Turn) -> Stanza {
 
 fn reply(edit poet: Poet, case: Case, turn: Turn) -> Section {
   var stanzas: List<Stanza> = [reaction(edit poet, turn)]
+  if turn.answer is :apologize(_) and turn.response is :cited(_) {
+    stanzas.push(poet.compose("apology.refused"))
+  }
+
   stanzas.push(match turn.response {
     :cited(citation) => cite(edit poet, case, citation)
     :struck(citation) => poet.compose("strike", facts.citation(citation))

@@ -39,3 +39,13 @@ test "an excuse is quoted back two hours later" (seed: Int) {
     expect mentions(written[hour + 2], played.excuses()[hour - 1].quote)
   }
 }
+
+test "his reply to an apology names what it strikes off, or what it costs" (seed: Int) {
+  (played, written) = play(seed, [Move.apologize; 8])
+  for at, turn in played.turns {
+    match turn.response {
+      :cited(citation) | :struck(citation) => expect mentions(written[at + 1], citation.offense)
+      :overlooked => expect not mentions(written[at + 1], turn.answer.offense())
+    }
+  }
+}

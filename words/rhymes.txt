@@ -2,23 +2,27 @@
 # Words joined by = also share the consonants before that vowel, so they echo and don't rhyme.
 # A spelling has one entry, so the verse may rhyme "row" only with "go", for example.
 
+aberdeen been canteen=fourteen green machine
 above love
 add bad had pad
+advance france
 afraid cascade displayed paid
 again men pen ten then
 ago=go know=no low oh snow so
 air anywhere=where bear care fair hair there
 all scrawl tall wall
 aloud proud
+amends friends
 amount count
 arrived survived
-bay display
+bay display gray way
 be dundee fee free me plea sea=see tea three
-before=for=four drawer more swore
+before=for=four drawer floor more swore
 bell well
 belt knelt
-bend friend
+bend end friend
 bill hill still will
+bins shins
 blaze days
 blue do due queue through view yew
 blunt front
@@ -26,7 +30,7 @@ blur occur
 both oath
 brief overleaf
 but hut shut
-canteen=fourteen green machine
+campaign=pane plain=plane rain spain
 cash dash
 cashier deer hear=here severe year
 caved waived
@@ -35,30 +39,34 @@ chest vest
 claim flame frame name same shame
 coat note
 code load road
+cold fold gold told
 complete eat receipt sheet
 cough off
 crime time
 damp stamp
 date eight gate weight
-debt set
+debt regret set yet
 disguise lies
+disgust just
 dog log
 done none one sun
 down gown town
-dry sky
+dry sky y
 eleven heaven
 face space
 fed instead led said shed
 file pile
 fine line mine sign
-fold gold
+flat hat that
+foot put
 found unbound
 gates plates states
+glass pass
 good would
 goods woods
-hat that
 have lav
 hearse reverse=verse
+horse remorse
 hot slot
 ice precise twice
 immune moon
@@ -69,9 +77,10 @@ life wife
 long wrong
 loose use
 mouth south
+occupied outside tried wide
 on swan
-outside wide
 pales wales
+passions rations
 patrol pole
 photograph staff
 read speed

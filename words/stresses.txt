@@ -100,3 +100,15 @@ STO.ry's SUN sup.PORT SURE sur.VIVED SWAN SWE.den SWORE THING ~though THOUGHT TO
 TRAM.po.~lines trans.LAT.ing TRI.an.gle TRIP.li.cate TRUST un.LIM.it.ed WASH WEIGHT WEREN'T ~what's
 ~where's ~why WON.der WROTE YEAR ~yet ~you've
 DOT pre.CISE.ly SHARP STROKE
+
+# Apologies
+~ab.er.DEEN ac.KNOWL.edge ad.VANCE a.LARMS al.LOWED a.MENDS a.POL.o.gy ~at.mos.PHER.ic at.TEMPT.ed
+a.VOID.ed a.WAY B BACK BOILED BOWED BUNCH cam.PAIGN ~can't CAP CAP.i.tals CAR CHIN CLEARED
+COM.fort.ed con.TRI.tion COV.er CURT.sy DIPPED dis.CRE.tion dis.GUST DRAWN DRUNK EN es.CAP.ing
+FEEL.ing FERNS FILL.ings FLOOR FRANCE FRIENDS FROST.ed GES.ture GETS GIFTS GLASS GLOW.ing GRAY
+GUID.ance HA.lo HATCH.~backs HOPE HORSE IN.jured IS.sued KIND KINGS LARGE LEG.i.ble LIKE.ness
+LOOS.ened MAG.nets MAN.ners MEANT MIN.ute MOVED MUR.mur NOT.ed NUNS OC.cu.~pied ONE'S PANE PASS
+PAS.sions PEACE PEACE.a.ble PEN.i.tence PLAIN PLANE POINTS POR.trait pre.FERRED pro.POS.al QUAR.ter
+QUICK R RAIN RA.tions REACH re.CALL re.MORSE re.PENT.ance re.PLACE re.QUEST.ed ROS.es ROUTE S
+SEC.ond SEC.ond's SENT SHEP.herd SHINS SHRINE SIN.gle SIP SOR.row SORT SPAIN SPOON STRETCH
+suc.CES.sion SYM.pa.thy TO.ken TURN up.ON WAN.ing WARMED WARN Y ZEN.ith
