@@ -1,4 +1,5 @@
 // What the attendant writes each hour: which passages, in what order, and from which facts.
+import ./aurora { Color }
 import ./case { Case, Turn }
 import ./facts
 import ./ledger { Citation }
@@ -26,17 +27,24 @@ fn announcement(edit poet: Poet, case: Case) -> Section {
   Section { title: "Announcement", paragraphs: [stanzas] }
 }
 
-fn reaction(edit poet: Poet, turn: Turn) -> Stanza {
+fn color_change(edit poet: Poet, case: Case, color: Color) -> Stanza {
+  var earlier = case.colors()
+  _ = earlier.pop()
+  passage = if earlier.has(color) { "color.again" } else { "color.{color.name}" }
+  poet.compose(passage, facts.color(color) + [facts.former_color(earlier.last() else :green)])
+}
+
+fn reaction(edit poet: Poet, case: Case, turn: Turn) -> Stanza {
   match turn.answer {
     :appeal(excuse) => poet.compose("appeal.{excuse.name}")
     :apologize(apology) => poet.compose("apology.{apology.name}")
-    :color(color) => poet.compose("color.{color.name}")
+    :color(color) => color_change(edit poet, case, color)
     :spread(place) => poet.compose("spread.{place.name}")
   }
 }
 
 fn reply(edit poet: Poet, case: Case, turn: Turn) -> Section {
-  var stanzas: List<Stanza> = [reaction(edit poet, turn)]
+  var stanzas: List<Stanza> = [reaction(edit poet, case, turn)]
   if turn.answer is :apologize(_) and turn.response is :cited(_) {
     stanzas.push(poet.compose("apology.refused"))
   }

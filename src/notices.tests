@@ -49,3 +49,19 @@ test "his reply to an apology names what it strikes off, or what it costs" (seed
     }
   }
 }
+
+test "he has a reply for every spread" (seed: Int) {
+  (played, written) = play(seed, [Move.spread; 8])
+  for hour in 1..=6 {
+    expect mentions(written[hour], played.plot.places[hour - 1].offense)
+  }
+}
+
+test "he names each new color, even if the aurora flips between two all night" (seed: Int) {
+  var poet = Poet(random.new(seed)), played = Case(random.new(seed))
+  for hour in 1..=8 {
+    color: Color = if hour % 2 == 1 { :mauve } else { :green }
+    played.answer(:color(color))
+    expect mentions(write(edit poet, played)[..1], color.name)
+  }
+}

@@ -112,3 +112,24 @@ PAS.sions PEACE PEACE.a.ble PEN.i.tence PLAIN PLANE POINTS POR.trait pre.FERRED 
 QUICK R RAIN RA.tions REACH re.CALL re.MORSE re.PENT.ance re.PLACE re.QUEST.ed ROS.es ROUTE S
 SEC.ond SEC.ond's SENT SHEP.herd SHINS SHRINE SIN.gle SIP SOR.row SORT SPAIN SPOON STRETCH
 suc.CES.sion SYM.pa.thy TO.ken TURN up.ON WAN.ing WARMED WARN Y ZEN.ith
+
+# Colors and places
+AIR.~craft AIR.~port al.LOT.ments a.LONG AL.tars a.MEND.ed A.pril ASKED at.LAN.tic AUNT au.THOR.i.ty
+BACKED BATH.~room BEANS be.HIND be.LIEVE be.TWEEN BIRD BLINK BOT.tom BOXED CALL CALL.ing CAN.a.da
+CAR.pets ca.THE.dral ce.MENT CHAIR.man CHAIRS CHALK CHANGED CHECKED CHIPS CLASS CLOCK COM.pa.ny
+com.PLETE.ly CONE con.FESSED cor.RECT.ing ~could COV.ered CREPT CREWE CRIED CROSS CROSS.ings CUP
+CUS.tard DAY DEC.ade de.LIGHT.ful DENT DEP.ot DESK DOCK DOC.tor DOG.ger DRAFTS DRESS.ing DRIV.ers
+DROVE EAST.er EGGS EI.ther e.NOUGH en.TI.tle EV.ery.~thing FAINT FEEL FEW FINN FIRST FISH.er
+FOOL.ish FORCED FORE.~cast FOR.ties FRIGHT.ful FROCK FU.ture GLO.ry GO.ing GOLD.~fish GOT GOWNS
+GRAV.el GRA.vy GULF HAL.i.~fax HAM.sters HAP.pen HARD HAUL.age ~he's HEAD HOVE HULL hys.TER.ics
+IM.pu.dent IN.di.~cate ~in.~to JUDG.ment JUNE KEN.neth's KNEW LAST LAW LET.ter LI.cens.ing LIM.it
+LIST.ing LOAD.ing LONG.ish LOOK LOOKS LOR.ry MAN.i.~fest.ly MAN.y MAR.gin MATCH MEANS MEET MEM.bers'
+MESS ~might MOOR.land MOST MOVE MUL.ti NEIGH.bors NO.tion NO.~where OF.fice OF.ten OLD OR.di.~nar.y
+PARK PARTS PAST PATCH PETS PHONE PLAN PROM.is.ing PULLED RAISED REACHED re.GRETS re.MARKED RE.~spray
+RE.tail RIGHT RIS.en ROOST.er ROUND.a.~bout RUBBED RU.mor RUN.ning SAINT SAW ~scan.di.NA.vi.a SCENT
+SCEP.ter SCOT.land SERVE SHADE SHEEP SHEP.herds SHINE SHOCK SHUTS SKIP SLIP.pers SMELL SOON
+SPEAK.ing SPITE SPREAD STACK.ing STEEP STOPPED STO.rey STOVE STRAIGHT STREAM STREET SUE SUITE SUM
+sur.REN.der sur.VIVE sus.PECT SWAN.sea TAIL.~back TANK.ers ~they've THINGS THOU.sand TOL.er.~ate
+to.NIGHT TOW.er TRACK TRADE TRY ~val.u.A.tion VAN VAR.i.ous VI.king WALK WANTS WA.ter WAV.ing WAYS
+WEST WORD YOUNG
+in.TEN.tions
