@@ -1,0 +1,53 @@
+// The hourly question, and what a line typed in answer to it means.
+import ./aurora { Answer, Color, Move }
+import ./case { Case }
+import ./page
+
+// `retry` holds a hint. It doesn't use up the hour.
+pub type Choice = answer(Answer) | quit | retry(Text)
+
+const help = "Type 1 to 4, or appeal, apologize, color, spread, a color's name or quit."
+
+pub fn question(case: Case) -> Text {
+  var text = "\nHow does the aurora answer?\n"
+  for at, move in Move.all { text.add("  {at + 1}  {page.describe(case.offer(move))}\n") }
+  if case.hour() == 0 { text.add("{help}\n") }
+  text
+}
+
+fn move_named(phrase: Str) -> Move? {
+  match phrase {
+    "1" | "appeal" => :appeal
+    "2" | "apologize" | "apologise" | "sorry" => :apologize
+    "3" | "color" | "change" | "change color" => :color
+    "4" | "spread" => :spread
+    else => none
+  }
+}
+
+fn color_named(name: Str) -> Color? {
+  match name {
+    "purple" | "violet" => :mauve
+    "yellow" => :gold
+    else => Color.from_name(name)
+  }
+}
+
+pub fn interpret(case: Case, line: Str) -> Choice {
+  phrase = line.lower_ascii().words().list().join(" ").trim_suffix(".").replace("colour", "color")
+  if phrase is "quit" | "q" { return :quit }
+  if move_named(phrase) is some(move) { return :answer(case.offer(move)) }
+
+  // What's left may be a color, alone or as in "change color to red".
+  (before, last_word) = phrase.cut_last(' ')
+  asks_for_color = move_named(before.trim_suffix(" to")) == :color
+  if last_word is not none and not asks_for_color { return :retry(help) }
+
+  if color_named(last_word else before) is some(color) {
+    if color == case.color() { return :retry("You are {color.name} already.") }
+    return :answer(:color(color))
+  }
+
+  names = Color.all.map(color => color.name).join(", ")
+  :retry(if asks_for_color { "His form has boxes only for these: {names}." } else { help })
+}

@@ -1,0 +1,33 @@
+// One night's correspondence: the case, the attendant who writes it up, and all that he has served.
+import random
+import ./aurora { Answer }
+import ./case { Case }
+import ./notices
+import ./page
+import ./poet { Poet }
+
+pub type Night { seed: Int, pub readonly case: Case, poet: Poet, pub readonly served: List<Text> }
+
+pub fn Night.new(seed: Int) -> Night {
+  opened = Case(random.stream(seed, 0))
+  var attendant = Poet(random.stream(seed, 1))
+  announcement = page.notice(opened, notices.write(edit attendant, opened))
+  Night { seed, case: opened, poet: attendant, served: [announcement] }
+}
+
+// Returns the notice that he serves in reply.
+pub fn Night.answer(edit self, answer: Answer) -> Text {
+  require not @case.is_closed()
+
+  // What's served is what's filed, and no earlier notice changes.
+  claim @served == old @served + [result]
+
+  @case.answer(answer)
+  notice = page.notice(@case, notices.write(edit @poet, @case))
+  @served.push(notice)
+  notice
+}
+
+pub fn Night.correspondence(self) -> Text { "{page.cover(@case, @seed)}\n{@served.join("\n")}" }
+
+pub fn Night.case_file(self) -> Text { "{@correspondence()}\n{page.schedules(@case)}" }
