@@ -64,6 +64,39 @@ fn reply(edit poet: Poet, case: Case, turn: Turn) -> Section {
   Section { title: "In Reply", paragraphs: [stanzas] }
 }
 
+// Composes a paper that has a paragraph for each passage. If it cites an offense, it ends with
+// that.
+fn paper(edit poet: Poet, case: Case, title: Str, passages: [Text]) -> Section {
+  known = facts.color(case.color())
+  var paragraphs = List<List<Stanza>>()
+  for passage in passages { paragraphs.push([poet.compose(passage, known)]) }
+  if case.turns.last()?.further is some(citation) {
+    paragraphs.push([cite(edit poet, case, citation)])
+  }
+
+  Section { title, paragraphs }
+}
+
+fn papers(edit poet: Poet, case: Case) -> List<Section> {
+  register = case.register().name
+  match case.paper() {
+    :announcement => [announcement(edit poet, case)]
+    :warning => {
+      passages: List<Text> = ["warning.open", "warning.precedent", "warning.close"]
+      [paper(edit poet, case, "Warning", passages)]
+    }
+    :clamping => {
+      passages: List<Text> = [
+        "clamping.open",
+        "clamping.{case.plot.attempt.name}",
+        "clamping.{register}",
+      ]
+      [paper(edit poet, case, "Clamping Order", passages)]
+    }
+    else => []
+  }
+}
+
 fn remark(edit poet: Poet, case: Case) -> Section {
   aside = poet.compose("remark.{case.register().name}", facts.color(case.color()))
   Section { title: "For Office Use Only", paragraphs: [[aside]] }
@@ -71,6 +104,9 @@ fn remark(edit poet: Poet, case: Case) -> Section {
 
 // Writes the notice for the case's latest hour.
 pub fn write(edit poet: Poet, case: Case) -> List<Section> {
-  turn = case.turns.last() else return [announcement(edit poet, case), remark(edit poet, case)]
-  [reply(edit poet, case, turn), remark(edit poet, case)]
+  var sections = List<Section>()
+  if case.turns.last() is some(turn) { sections.push(reply(edit poet, case, turn)) }
+  sections.append(papers(edit poet, case))
+  sections.push(remark(edit poet, case))
+  sections
 }

@@ -65,3 +65,13 @@ test "he names each new color, even if the aurora flips between two all night" (
     expect mentions(write(edit poet, played)[..1], color.name)
   }
 }
+
+fn titled(written: [List<Section>], title: Str) -> List<Section> {
+  written.flat_map(notice => notice.filter(section => section.title.starts_with(title)))
+}
+
+test "he warns once, and the clamping order cites its own offense" (seed: Int, moves: [Move; 8]) {
+  (played, written) = play(seed, moves)
+  expect titled(written, "Warning").size == 1
+  expect mentions(titled(written, "Clamping Order"), played.plot.attempt.offense)
+}

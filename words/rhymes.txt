@@ -2,24 +2,33 @@
 # Words joined by = also share the consonants before that vowel, so they echo and don't rhyme.
 # A spelling has one entry, so the verse may rhyme "row" only with "go", for example.
 
-aberdeen been between canteen=fourteen green machine seen
+aberdeen been between canteen=fourteen green machine scene=seen
 above love
 add bad had pad
 advance france
-afraid cascade displayed paid
+afloat coat note quote wrote
+afraid arcade=cascade displayed paid parade stayed
 again men pen ten then
 ago=go know=no low oh snow so
 air anywhere=aware=where bear care fair hair there
 all scrawl tall wall
+allow anyhow now plough
+alone cone own phone zone
 aloud proud
 amends friends
 amount count
+applied denied inside=outside occupied slide tried wide
+apply by certify dry i sky tie why=y
 arrived survived
 ask flask
-back track
-bay display gray way
-be dundee fee free me plea sea=see tea three
-before=for=four drawer floor more swore
+away=way bay day display gray may pay say
+b=be dundee fee free me plea sea=see tea three
+back slack track
+banned hand
+barred card disregard hard yard
+bays blaze days
+before=for=four drawer floor more store swore
+behold=hold cold fold gold told
 bell well
 belt knelt
 bend end friend
@@ -27,16 +36,22 @@ best chest vest west
 bill hill still will
 bins shins
 bird heard word
-blaze days
-blink ink pink think
-blue do due queue sue through too view yew
+bit grit it writ
+blink brink ink pink think wink
+blue do due=overdue queue sue through too true view yew=you
 blunt front
 blur occur
 book look
 both oath
+brass glass grass pass
+breeze keys knees pleiades squeeze
 brief overleaf
+bright kite light=polite night=overnight right sight white
+buff enough rough
 but hut shut
-campaign=pane plain=plane rain spain
+campaign=pane chain plain=plane rain=terrain spain
+cars stars
+case face place space
 cash dash
 cashier deer hear=here severe year
 caved waived
@@ -45,17 +60,18 @@ chalk walk
 change strange
 chips skips
 claim flame frame name same shame
+clamp damp ramp stamp
 clock=o'clock frock shock
-coat note
 code load road
-cold fold gold hold told
-complete eat feet meet receipt sheet street
-cone own phone zone
+complete eat feet meet neat receipt sheet street
 cones thrones
 cough off
+court report
+creek speak week
 crime time
+crown down gown town
 cup up
-damp stamp
+dark park remark
 date eight gate indicate straight tolerate weight
 debt regret set yet
 delightful frightful
@@ -63,21 +79,20 @@ disguise lies
 disgust just
 dog log
 done none one sun
-down gown town
+drift miffed shift
 dropped stopped
-drove hove mauve stove
-dry sky y
+drove grove hove mauve stove
 eleven heaven
-face space
 faint paint saint
-fed head instead led red said shed
+fed head=overhead instead led red said shed
 file pile
 fine line mine shine sign
+first rehearsed
 flat hat that
 foot put
+forth north
 found unbound
 gates plates states
-glass pass
 good would
 goods woods
 have lav
@@ -86,25 +101,26 @@ horse remorse
 hot lot not slot
 ice precise twice
 immune june moon soon
-knees squeeze
 left theft
 life wife
 long wrong
-loose use
+loose produce puce use
 match patch
 mouth south
-night right white
-occupied outside tried wide
 on swan
 pales wales
 passions rations
 patrol pole
 pets regrets
 photograph staff
+pipe swipe
 plan van
+plans vans
 read speed
 rude viewed
 sail veil
+sank swank tank
+seal wheel
 shape tape
 sheep steep
 translating waiting

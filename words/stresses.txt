@@ -133,3 +133,23 @@ sur.REN.der sur.VIVE sus.PECT SWAN.sea TAIL.~back TANK.ers ~they've THINGS THOU.
 to.NIGHT TOW.er TRACK TRADE TRY ~val.u.A.tion VAN VAR.i.ous VI.king WALK WANTS WA.ter WAV.ing WAYS
 WEST WORD YOUNG
 in.TEN.tions
+
+# The warning and the clamping order
+a.FLOAT AIM a.LARMED al.LOW AL.most a.LONE AN.y.~how ap.PLIED ap.PLIES ap.PLY ap.PROACHED ar.CADE
+as.CEND.ed at.TEMPT BANNED BARRED BEARS BEG be.NEATH BIL.low BIND BLIZ.zard BLUSHED BOLD BOLT BRASS
+BREACH BREEZE BRINK BROKE BUCK.et BUFF CARD CARS CASE CAUGHT CAU.tioned CER.ti.~fy CHAIN COL.ors
+con.SID.er CREEK CROWN DANC.ing DEAR de.CLINED DEEMED de.LETE de.NIED de.SCEND DISC ~dis.re.GARD
+DRIFT DROP DU.ly DWIN.dled e.CLIPSE em.PLOYED FAR FETCHED FINE'S FIN.ished FIRM FIT FLEW FOG
+FOR.mal.ly FORTH GAVE GLANC.ing GLARED GRANT GRANT.ed GRASS GRIT GROUND.ed GROUNDS GROVE HAND
+HEAV.en's HELD HEM ~here.~by HIGH HOOK HUR.ry im.MO.bile im.MO.bi.~lized in.SURED KEY KEYS KITE
+LAN.guage LASHED LAT.est LAW.less LENGTH LI.cense LIV.ing LOCK.ing LUNCH.~time LY.ing MAD.am MARCH
+MIFFED MORN.ing MYS.ti.cal NAIL NEAR.est NEAT NEXT NICE.ly NO.tice OB.jects OR.der OUT.come
+~o.ver.DUE ~o.ver.NIGHT PAD.lock PAR.af.fin PART.ly PAR.ty PAY.ing PEN.cil phe.NOM.e.na PIPE PLACE
+PLANS PLEAS.ure PLOUGH po.LAR.is po.LITE POW.ers pre.VENT.ed PRINT.ed PRI.vate pro.CE.dure pro.DUCE
+PUCE PUD.dle PUR.pose pur.SUED QUOTE RAIN.bow RAMP RARE.ly READ.y re.CLINED re.HEARSED re.LEASE
+re.MARK re.MOV.al re.MOVE RINGS RIP.pling RISK ROOTS ROUGH RULE RULES SANK SCAR.let SCENE SEAL
+se.CURE SEND SHARP.ened SHIFT SHIM.mer SHORT SIDE SIR SLACK SLICE SLIDE SMOOTH SNAPPED SPEAK
+STRAIGHT.ened STRING sug.GES.tion SUN.~set sup.PLY SWANK SWIPE SWOOP TANK TECH.ni.cally TEM.per.ate
+ter.RAIN ~there'll THERE.fore ~these TIDE TIE TRUE TRU.ly TRY.ing U.ni.~form USE.less VEST.ed
+VIS.i.tor's VOID WARNED WARN.ing WEEK WHEEL WHEEL.ing where.AS WINK ~won't WRIT YOURS your.SELF
+pa.RADE REAL.ly TREM.bling with.DRAW
