@@ -67,7 +67,7 @@ fn reply(edit poet: Poet, case: Case, turn: Turn) -> Section {
 // Composes a paper that has a paragraph for each passage. If it cites an offense, it ends with
 // that.
 fn paper(edit poet: Poet, case: Case, title: Str, passages: [Text]) -> Section {
-  known = facts.color(case.color())
+  known = facts.color(case.color()) + [facts.driver(case.plot.driver)]
   var paragraphs = List<List<Stanza>>()
   for passage in passages { paragraphs.push([poet.compose(passage, known)]) }
   if case.turns.last()?.further is some(citation) {
@@ -77,22 +77,34 @@ fn paper(edit poet: Poet, case: Case, title: Str, passages: [Text]) -> Section {
   Section { title, paragraphs }
 }
 
+fn warning(edit poet: Poet, case: Case) -> Section {
+  paper(edit poet, case, "Warning", ["warning.open", "warning.precedent", "warning.close"])
+}
+
+fn clamping_order(edit poet: Poet, case: Case) -> Section {
+  paper(edit poet, case, "Clamping Order", [
+    "clamping.open",
+    "clamping.{case.plot.attempt.name}",
+    "clamping.{case.register().name}",
+  ])
+}
+
+fn witness_statement(edit poet: Poet, case: Case) -> Section {
+  excuses = case.excuses()
+  paper(edit poet, case, "Witness Statement of {case.plot.driver}, Forklift Driver", [
+    "witness.open",
+    "witness.sighting",
+    "witness.{excuses.first()?.name else "no_excuse"}",
+    "witness.{case.register().name}",
+  ])
+}
+
 fn papers(edit poet: Poet, case: Case) -> List<Section> {
-  register = case.register().name
   match case.paper() {
     :announcement => [announcement(edit poet, case)]
-    :warning => {
-      passages: List<Text> = ["warning.open", "warning.precedent", "warning.close"]
-      [paper(edit poet, case, "Warning", passages)]
-    }
-    :clamping => {
-      passages: List<Text> = [
-        "clamping.open",
-        "clamping.{case.plot.attempt.name}",
-        "clamping.{register}",
-      ]
-      [paper(edit poet, case, "Clamping Order", passages)]
-    }
+    :warning => [warning(edit poet, case)]
+    :clamping => [clamping_order(edit poet, case)]
+    :witness => [witness_statement(edit poet, case)]
     else => []
   }
 }

@@ -75,3 +75,11 @@ test "he warns once, and the clamping order cites its own offense" (seed: Int, m
   expect titled(written, "Warning").size == 1
   expect mentions(titled(written, "Clamping Order"), played.plot.attempt.offense)
 }
+
+test "the forklift driver gives a name, and takes up the first excuse" {
+  excuse = each(aurora.Excuse.all)
+  var poet = Poet(random.new(0)), played = Case(random.new(Int(excuse)))
+  played.answer(:appeal(excuse))
+  statement = [witness_statement(edit poet, played)]
+  expect mentions(statement, played.plot.driver) and mentions(statement, excuse.quote)
+}

@@ -2,15 +2,16 @@
 # Words joined by = also share the consonants before that vowel, so they echo and don't rhyme.
 # A spelling has one entry, so the verse may rhyme "row" only with "go", for example.
 
-aberdeen been between canteen=fourteen green machine scene=seen
+aberdeen been between canteen=fourteen clean green machine mean scene=seen
 above love
+accused refused
 add bad had pad
 advance france
 afloat coat note quote wrote
 afraid arcade=cascade displayed paid parade stayed
 again men pen ten then
-ago=go know=no low oh snow so
-air anywhere=aware=where bear care fair hair there
+ago=go flow know=no low oh snow so tow
+air anywhere=aware=where bear care fair hair swear there
 all scrawl tall wall
 allow anyhow now plough
 alone cone own phone zone
@@ -22,23 +23,24 @@ apply by certify dry i sky tie why=y
 arrived survived
 ask flask
 away=way bay day display gray may pay say
-b=be dundee fee free me plea sea=see tea three
+b=be dundee fee free he me plea sea=see tea three
 back slack track
 banned hand
 barred card disregard hard yard
 bays blaze days
 before=for=four drawer floor more store swore
 behold=hold cold fold gold told
+believed received
 bell well
 belt knelt
 bend end friend
 best chest vest west
-bill hill still will
+bill hill ill phil still will
 bins shins
 bird heard word
 bit grit it writ
 blink brink ink pink think wink
-blue do due=overdue queue sue through too true view yew=you
+blue do due=overdue queue sue through too=two true view yew=you
 blunt front
 blur occur
 book look
@@ -48,12 +50,15 @@ breeze keys knees pleiades squeeze
 brief overleaf
 bright kite light=polite night=overnight right sight white
 buff enough rough
+build spilled
+bun done none one sun ton
 but hut shut
 campaign=pane chain plain=plane rain=terrain spain
+can plan van
 cars stars
 case face place space
 cash dash
-cashier deer hear=here severe year
+cashier deer fear hear=here severe year
 caved waived
 cement dent scent went
 chalk walk
@@ -68,7 +73,7 @@ cones thrones
 cough off
 court report
 creek speak week
-crime time
+crime=rhyme overtime=time
 crown down gown town
 cup up
 dark park remark
@@ -78,16 +83,17 @@ delightful frightful
 disguise lies
 disgust just
 dog log
-done none one sun
-drift miffed shift
+drift lift miffed shift
 dropped stopped
 drove grove hove mauve stove
+duck truck
 eleven heaven
 faint paint saint
 fed head=overhead instead led red said shed
 file pile
 fine line mine shine sign
 first rehearsed
+flag jag
 flat hat that
 foot put
 forth north
@@ -96,7 +102,7 @@ gates plates states
 good would
 goods woods
 have lav
-hearse reverse=verse
+hearse reverse=verse worse
 horse remorse
 hot lot not slot
 ice precise twice
@@ -114,7 +120,6 @@ patrol pole
 pets regrets
 photograph staff
 pipe swipe
-plan van
 plans vans
 read speed
 rude viewed
@@ -123,5 +128,7 @@ sank swank tank
 seal wheel
 shape tape
 sheep steep
+tears years
+thing wing
 translating waiting
 unfurled world

@@ -153,3 +153,14 @@ STRAIGHT.ened STRING sug.GES.tion SUN.~set sup.PLY SWANK SWIPE SWOOP TANK TECH.n
 ter.RAIN ~there'll THERE.fore ~these TIDE TIE TRUE TRU.ly TRY.ing U.ni.~form USE.less VEST.ed
 VIS.i.tor's VOID WARNED WARN.ing WEEK WHEEL WHEEL.ing where.AS WINK ~won't WRIT YOURS your.SELF
 pa.RADE REAL.ly TREM.bling with.DRAW
+
+# The witness
+ac.COUNTS ac.CUSED ACT.ing AL.an's BIG BLAMED BREN.da BUILD BUN BURN CHECK.ing CHRIST.mas CLEAN
+CON.sul's COUNTS COURT.ing CRATES be.LIEVED DER.ek DIE.sel DIM DRAINS DRIVE DUCK ex.CUSE FAC.ing
+FEAR FILLED FIR.ma.ment FLOW FORK.~lift FORK.~lift's FORKS FUR.tive.ly GIVE GRIEF HANGS ~him ILL JAG
+JAM JAN.ice JAR LICKED LIFT LO MAG.da MAU.reen MEAN MIND MIR.rors mis.TAK.en MOST.ly MOTH.ers' NAN
+NIGHTS NOTH.ing's OF.fered O.ver.~time PAL.let PET PHIL PLUG RAN re.FUSED RHYME ROLL SCA.pa SING.ing
+SLIM SON SOUL SOUND STEAM SWEAR TALE TALK TAR.iq TEARS THUMB TOI.let TON TOP TOW TRAINED TRI.fle
+TROD.den TRUCK TRUTH ~un.der.NEATH UN.ion UP.~side ~us VIC.ar WAV.y ~we've ~who's WING WIN.ston
+WIT.ness WORK WORSE WOULD.n't YEARS YOG.urt
+ELD.est HANG.ing SEAT
