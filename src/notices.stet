@@ -99,12 +99,33 @@ fn witness_statement(edit poet: Poet, case: Case) -> Section {
   ])
 }
 
+fn complication(edit poet: Poet, case: Case) -> Section {
+  subplot = case.plot.subplot
+  paper(edit poet, case, subplot.first_title, ["{subplot.name}.arrival", "{subplot.name}.trouble"])
+}
+
+// The subplot turns on the answer that's given in the hour of its resolution.
+fn subplot_outcome(case: Case) -> Text {
+  hour = case.plot.papers.find(:resolution) else panic("every plot has a resolution")
+  match case.turns[hour - 1].answer.move() {
+    :appeal | :apologize => "{case.plot.subplot.name}.meek"
+    :color | :spread => "{case.plot.subplot.name}.bold"
+  }
+}
+
+fn resolution(edit poet: Poet, case: Case) -> Section {
+  subplot = case.plot.subplot
+  paper(edit poet, case, subplot.second_title, ["{subplot.name}.crisis", subplot_outcome(case)])
+}
+
 fn papers(edit poet: Poet, case: Case) -> List<Section> {
   match case.paper() {
     :announcement => [announcement(edit poet, case)]
     :warning => [warning(edit poet, case)]
     :clamping => [clamping_order(edit poet, case)]
     :witness => [witness_statement(edit poet, case)]
+    :complication => [complication(edit poet, case)]
+    :resolution => [resolution(edit poet, case)]
     else => []
   }
 }

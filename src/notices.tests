@@ -83,3 +83,11 @@ test "the forklift driver gives a name, and takes up the first excuse" {
   statement = [witness_statement(edit poet, played)]
   expect mentions(statement, played.plot.driver) and mentions(statement, excuse.quote)
 }
+
+test "the subplot ends one way for a meek aurora and another for a bold one" (seed: Int) {
+  (played, meek) = play(seed, [Move.apologize; 8])
+  (_, bold) = play(seed, [Move.spread; 8])
+  subplot = played.plot.subplot
+  expect mentions(titled(meek, subplot.first_title), subplot.offense)
+  expect text_of(titled(meek, subplot.second_title)) != text_of(titled(bold, subplot.second_title))
+}

@@ -164,3 +164,17 @@ SLIM SON SOUL SOUND STEAM SWEAR TALE TALK TAR.iq TEARS THUMB TOI.let TON TOP TOW
 TROD.den TRUCK TRUTH ~un.der.NEATH UN.ion UP.~side ~us VIC.ar WAV.y ~we've ~who's WING WIN.ston
 WIT.ness WORK WORSE WOULD.n't YEARS YOG.urt
 ELD.est HANG.ing SEAT
+
+# Subplots
+ad.DRESSED AN.swer ARC.tic a.SIDE ASKS ATE at.TEND.ing BANKS be.GAN be.LOW BIS.cuit BLAZED BREAKS
+BRING.ing CAR.di.gans CAST CHAINS CHAL.lenged CHILD CIV.il COACH col.LECT.ed COM.pass COUN.sel CRANE
+CRUISE CUT CZAR DANCE DAZ.zled DEAD de.NISE de.NIS.e's dis.PERSE DREAD.ful DREW DRIV.er's EACH
+EN.ve.~lope ex.ACT EYE EYES FAST.er FA.thers FIELD FIG.ures FILL FLARED FLASHED FLOOR'S FLUNG
+for.GOT FUND GAZED GENT.ly GIFT GIV.ing GLANCE GLASS.es GLIMPSE GOOSE GREAT.er ~head.MIS.tress.es
+HEAR.ing HEART HIDE HIGH.way HOB.bies HOUSE it.SELF JOB KEEPS KEN.neth KENT KEPT LA.dies LAND
+LAP.top LID LONG.est LOO LOV.ing ma.CHINE'S MAINS MARKS MILD MIS.ter MUM.ble MUR.mured NEAR.er
+NEST.ing NIL NOSE PAC.es PIM.li.~co ~pir.ou.ETTE po.LICE PRINT.ing PYM RA.di.~os RANG REELED
+re.TIRED ROAR ROPE ROSE SAT.el.~lite SCREEN SEND.ing SERVED ~she's SHOT SHOWED SIDE.~ways SLAPPED
+SMALL SMILE SPOKE STAY STO.rey's SUCKED SUG.ars SWITCHED SWUNG TACT TAKES TAK.ings TEETH THANKS
+THINKS TIGHT TORE TUG V VAL.id VOUCHED WAG.es WARM WAVED what.EV.er WHINE WHIRRED WINCH.es WORDS
+WORKED YIELD ~you'll
