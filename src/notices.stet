@@ -118,6 +118,26 @@ fn resolution(edit poet: Poet, case: Case) -> Section {
   paper(edit poet, case, subplot.second_title, ["{subplot.name}.crisis", subplot_outcome(case)])
 }
 
+// Has a couplet for each citation, in order. He keeps his composure for the first half of them.
+fn itemized_fine(edit poet: Poet, case: Case) -> Section {
+  citations = case.ledger.citations
+  var items = List<Stanza>()
+  for at, citation in citations {
+    tone = if citation.is_struck {
+      "struck"
+    } else if 2 * at < citations.size {
+      "dry"
+    } else {
+      "grand"
+    }
+
+    items.push(poet.compose("fine.{tone}", facts.citation(citation)))
+  }
+
+  total = poet.compose("fine.total", [facts.total(case.ledger.fine)])
+  Section { title: "Itemized Fine", paragraphs: [[poet.compose("fine.open")], items, [total]] }
+}
+
 fn papers(edit poet: Poet, case: Case) -> List<Section> {
   match case.paper() {
     :announcement => [announcement(edit poet, case)]
@@ -126,6 +146,7 @@ fn papers(edit poet: Poet, case: Case) -> List<Section> {
     :witness => [witness_statement(edit poet, case)]
     :complication => [complication(edit poet, case)]
     :resolution => [resolution(edit poet, case)]
+    :fine => [itemized_fine(edit poet, case)]
     else => []
   }
 }

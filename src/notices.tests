@@ -91,3 +91,47 @@ test "the subplot ends one way for a meek aurora and another for a bold one" (se
   expect mentions(titled(meek, subplot.first_title), subplot.offense)
   expect text_of(titled(meek, subplot.second_title)) != text_of(titled(bold, subplot.second_title))
 }
+
+// Reads the sum that a line names, as a listener would. It shares nothing with src/money.stet.
+fn heard_sum(line: Str) -> Int {
+  small = """
+    one two three four five six seven eight nine ten eleven twelve thirteen fourteen fifteen sixteen
+    seventeen eighteen nineteen
+    """
+  round = "twenty thirty forty fifty sixty seventy eighty ninety"
+  var sum = 0
+  for word in line.lower_ascii().split_in(ascii_set(" -,.:!?()\"")) {
+    if small.words().list().find(word) is some(at) { sum += at + 1 }
+    if round.words().list().find(word) is some(at) { sum += 10 * (at + 2) }
+    if word == "hundred" { sum *= 100 }
+  }
+
+  sum
+}
+
+test "the fine, read aloud, adds up from what the verse has cited" (seed: Int, moves: [Move; 6]) {
+  (played, written) = play(seed, moves)
+  fine = titled(written, "Itemized Fine")[0]
+  items = fine.paragraphs[1]
+  expect items.size == played.ledger.citations.size
+
+  var sum = 0
+  for at, citation in played.ledger.citations {
+    earlier = written[citation.hour].filter(section => section.title != fine.title)
+    expect mentions(earlier, citation.offense)
+
+    couplet = items[at].lines.join(" ")
+    expect couplet.contains(citation.offense)
+    sum += heard_sum(couplet.replace(citation.offense, ""))
+  }
+
+  expect heard_sum(fine.paragraphs[2][0].lines[0]) == sum
+  expect played.ledger.fine == sum
+}
+
+test "every possible total is said correctly" {
+  for total in 13..=690 {
+    var poet = Poet(random.new(total))
+    expect heard_sum(poet.compose("fine.total", [facts.total(total)]).lines[0]) == total
+  }
+}

@@ -2,28 +2,32 @@
 # Words joined by = also share the consonants before that vowel, so they echo and don't rhyme.
 # A spelling has one entry, so the verse may rhyme "row" only with "go", for example.
 
-aberdeen been between canteen=fourteen clean green machine mean scene=seen screen
+aberdeen been between canteen=eighteen=fifteen=fourteen=nineteen=seventeen=sixteen=thirteen clean green machine mean scene=seen screen
 above love
 accused refused
 add bad had pad
 advance dance france glance
 afloat coat note quote wrote
-afraid arcade=cascade displayed paid parade stayed
+afraid arcade=cascade displayed made paid parade stayed
 again men pen ten then
-ago=go flow know=no low oh pimlico snow so tow
+ago=go flow know=no low oh=owe pimlico snow so tow
+agreed deed read speed
 air anywhere=aware=everywhere=where bear care fair hair swear there
+alive five
 all call scrawl small tall wall
 allow anyhow now plough
 alone cone own phone shown zone
 aloud proud
 amends friends
 amount count
+append bend end friend
 applied aside=inside=outside denied hide occupied slide tried wide
-apply by certify dry eye=i sky tie why=y
+apply by certify dry eye=i july sky tie try why=y
 are czar
 around found sound unbound
 arrived survived
 ask flask
+atones cones thrones
 away=way bay day display gray may pay say stay
 b=be dundee fee free he me plea sea=see tea three v
 back slack track
@@ -36,20 +40,21 @@ behold=hold cold fold gold told
 believed received
 bell well
 belt knelt
-bend end friend
 bent cement=meant dent kent scent=sent went
 best chest vest west
-bill hill ill phil still will
+bill hill ill nil phil rhyl still will
 bins shins
 bird heard word
-bit grit it writ
+bit grit it remit writ
 blink brink ink pink think wink
+blot hot lot not slot
 blue do due=overdue loo new queue sue through too=two true view yew=you
 blunt front
 blur occur
-book look
+book look shook
 both oath
 brass glass grass pass
+breath death
 breeze keys knees pleiades squeeze
 brief overleaf
 bright kite light=polite=satellite night=overnight right sight tight white
@@ -67,6 +72,8 @@ caved waived
 chains mains
 chalk walk
 change strange
+charge large
+cheap deep sheep steep
 child mild
 chin in
 chips skips
@@ -75,19 +82,20 @@ clamp damp ramp stamp
 clock=o'clock frock shock
 code load road
 complete eat feet meet neat receipt sheet street
-cones thrones
+cost frost
 cough off
 court report
 creek speak week
-crime=rhyme overtime=time
+crime=rhyme overtime=time sublime
 crown down gown town
 cup up
 dark park remark
-date eight gate indicate straight tolerate weight
-debt pirouette regret set yet
+date eight gate indicate rate=tolerate straight wait=weight
+debt get pirouette regret set yet
 delightful frightful
 denise police
 did lid
+dirty thirty
 disguise lies
 disgust just
 disperse hearse reverse=verse worse
@@ -96,29 +104,36 @@ drift gift lift miffed shift
 dropped stopped
 drove grove hove mauve stove
 duck truck
-eleven heaven
+eighty weighty
+eleven heaven seven
 exact tact
 faint paint saint
 fed head=overhead instead led red said shed
 field yield
+fifty thrifty
 file pile smile while
-fine line mine shine sign whine
+find underlined
+fine line mine nine shine sign whine
 first rehearsed
 flag jag
 flat hat that
 foot put
+forgave waive
 forth north
+forty sporty
 gates plates states
 gazed raised
 good would
 goods woods
+grounds pounds
 have lav
 hem them
 him pym
 horse remorse
-hot lot not slot
 ice precise twice
 immune june moon soon
+kings things
+law saw
 left theft
 life wife
 long wrong
@@ -133,14 +148,15 @@ pets regrets
 photograph staff
 pipe swipe
 plans vans
-read speed
+plenty twenty
 rude viewed
-sail veil
+sail=sale scale veil
 sank swank tank
 seal wheel
 shape tape
-sheep steep
-tears years
+shelve twelve
+six sticks
+spheres tears years
 teeth underneath
 thing wing
 translating waiting
