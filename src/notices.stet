@@ -138,6 +138,25 @@ fn itemized_fine(edit poet: Poet, case: Case) -> Section {
   Section { title: "Itemized Fine", paragraphs: [[poet.compose("fine.open")], items, [total]] }
 }
 
+fn summons_evidence(edit poet: Poet, case: Case) -> Stanza {
+  if case.excuses().last() is some(excuse) {
+    return poet.compose("summons.excuse", [facts.excuse(excuse)])
+  }
+
+  habit = case.habit() else panic("the aurora has answered by now")
+  poet.compose("summons.{habit.name}")
+}
+
+fn summons(edit poet: Poet, case: Case) -> Section {
+  sonnet: List<Stanza> = [
+    poet.compose("summons.address"),
+    poet.compose("summons.charge", facts.color(case.color())),
+    summons_evidence(edit poet, case),
+    poet.compose("summons.close"),
+  ]
+  Section { title: "Summons to the Sun, as Registered Keeper", paragraphs: [sonnet] }
+}
+
 fn papers(edit poet: Poet, case: Case) -> List<Section> {
   match case.paper() {
     :announcement => [announcement(edit poet, case)]
@@ -147,6 +166,7 @@ fn papers(edit poet: Poet, case: Case) -> List<Section> {
     :complication => [complication(edit poet, case)]
     :resolution => [resolution(edit poet, case)]
     :fine => [itemized_fine(edit poet, case)]
+    :summons => [summons(edit poet, case)]
     else => []
   }
 }

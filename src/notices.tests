@@ -135,3 +135,11 @@ test "every possible total is said correctly" {
     expect heard_sum(poet.compose("fine.total", [facts.total(total)]).lines[0]) == total
   }
 }
+
+test "the Sun is summoned in a sonnet that quotes the latest excuse" (seed: Int, moves: [Move; 7]) {
+  (played, written) = play(seed, moves)
+  sonnet = titled(written, "Summons to the Sun")
+  expect text_of(sonnet).lines().size == 14
+  expect mentions(sonnet, "keeper")
+  if played.excuses().last() is some(excuse) { expect mentions(sonnet, excuse.quote) }
+}

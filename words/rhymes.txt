@@ -5,12 +5,12 @@
 aberdeen been between canteen=eighteen=fifteen=fourteen=nineteen=seventeen=sixteen=thirteen clean green machine mean scene=seen screen
 above love
 accused refused
-add bad had pad
+add bad dad had pad
 advance dance france glance
 afloat coat note quote wrote
 afraid arcade=cascade displayed made paid parade stayed
 again men pen ten then
-ago=go flow know=no low oh=owe pimlico snow so tow
+ago=go below=low flow grow know=no oh=owe pimlico snow so tow
 agreed deed read speed
 air anywhere=aware=everywhere=where bear care fair hair swear there
 alive five
@@ -21,7 +21,7 @@ aloud proud
 amends friends
 amount count
 append bend end friend
-applied aside=inside=outside denied hide occupied slide tried wide
+applied aside=inside=outside cried denied hide lied occupied slide tried wide
 apply by certify dry eye=i july sky tie try why=y
 are czar
 around found sound unbound
@@ -30,11 +30,12 @@ ask flask
 atones cones thrones
 away=way bay day display gray may pay say stay
 b=be dundee fee free he me plea sea=see tea three v
-back slack track
+back black slack track
 banks thanks
 banned hand land
 barred card disregard hard yard
 bays blaze days
+bed fed head=overhead instead led red said shed
 before=for=four drawer floor more roar store swore
 behold=hold cold fold gold told
 believed received
@@ -45,6 +46,7 @@ best chest vest west
 bill hill ill nil phil rhyl still will
 bins shins
 bird heard word
+birth earth
 bit grit it remit writ
 blink brink ink pink think wink
 blot hot lot not slot
@@ -57,7 +59,7 @@ brass glass grass pass
 breath death
 breeze keys knees pleiades squeeze
 brief overleaf
-bright kite light=polite=satellite night=overnight right sight tight white
+bright height kite light=polite=satellite night=overnight right sight tight white
 buff enough rough
 build spilled
 bun done none one sun ton
@@ -81,7 +83,7 @@ claim flame frame name same shame
 clamp damp ramp stamp
 clock=o'clock frock shock
 code load road
-complete eat feet meet neat receipt sheet street
+complete eat feet heat meet neat receipt sheet street
 cost frost
 cough off
 court report
@@ -90,25 +92,26 @@ crime=rhyme overtime=time sublime
 crown down gown town
 cup up
 dark park remark
-date eight gate indicate rate=tolerate straight wait=weight
-debt get pirouette regret set yet
+date eight gate indicate late rate=tolerate straight wait=weight
+debt get met pirouette regret set yet
 delightful frightful
 denise police
 did lid
 dirty thirty
-disguise lies
+disguise eyes lies unwise
 disgust just
 disperse hearse reverse=verse worse
 dog log
+dress yes
 drift gift lift miffed shift
 dropped stopped
 drove grove hove mauve stove
 duck truck
+east leased
 eighty weighty
 eleven heaven seven
 exact tact
 faint paint saint
-fed head=overhead instead led red said shed
 field yield
 fifty thrifty
 file pile smile while
@@ -121,6 +124,7 @@ foot put
 forgave waive
 forth north
 forty sporty
+full pull
 gates plates states
 gazed raised
 good would
@@ -131,7 +135,7 @@ hem them
 him pym
 horse remorse
 ice precise twice
-immune june moon soon
+immune june moon noon soon
 kings things
 law saw
 left theft
@@ -139,11 +143,12 @@ life wife
 long wrong
 loose produce puce use
 match patch
+means nectarines
 mouth south
 on swan
 pales wales
 passions rations
-patrol pole soul
+patrol pole soul whole
 pets regrets
 photograph staff
 pipe swipe
@@ -157,6 +162,7 @@ shape tape
 shelve twelve
 six sticks
 spheres tears years
+stop top
 teeth underneath
 thing wing
 translating waiting

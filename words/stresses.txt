@@ -186,3 +186,12 @@ for.GAVE GOES HELP IN.fi.nite ju.LY KNEEL LESS MAKES NIGHT'S OTH.ers OWE PAL.try
 pre.SENTS PROVED RATE REF.er.ence re.MIT RHYL SAD SALE SCALE SHELVE SHIPS SHOOK SKY'S SOFT SPHERES
 SPORT.y STAND STICKS STIFF sub.LIME SUMS SUN.dry TEND THRIFT.y TO.tal to.WARD TROY ~un.der.LINED
 WAIT WAIVE WEIGH WEIGHT.y ~who'd
+
+# The summons
+AN.swered ap.PEAR a.RISE BED BIRTH BLACK BOOKS CIV.il.ly com.PEL con.SID.ers COUN.ty DAD DAWN DAWNS
+DAY.~light de.FENSE DRESS EARTH EAST EAST.ern EM.per.or es.PE.cial.ly ex.CEPT ex.CUS.es EX.its
+ex.PE.ri.ence FAIL FIXED FOLDS FUR.nace GROW HANG HEAT HE.li.os ~here.IN KEEP.er LATE LEASED LENDS
+LIE LIED LORD LOVE.li.est MET MIL.lion MIN.ster NAMED NEC.ta.~rines NOD.ded NOON NO.tic.ing
+ob.SERVED ob.STRUC.tion ~oc.cu.PA.tion of.FEND.er ~out.~right OWNED POST.~code POST.ed POURED
+PREM.is.es PULL RA RIP.en.ing SHIM.mered SILK SITS SOL SOLE SPEEDS STANDS STOP STO.ry STRAN.ger's
+SUM.moned SYD.ney TAUGHT TEN.der.ness TRAD.er TUES.day un.WISE VAUX.hall WHETH.er WINDS WIN.ter's
