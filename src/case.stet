@@ -3,7 +3,7 @@
 import random
 import ./aurora { Answer, Color, Excuse, Move, Place }
 import ./ledger { Citation, Hour, Ledger, Price }
-import ./plot { Paper, Plot, answer_count }
+import ./plot { Paper, Plot, Ruling, answer_count }
 
 // The itemized fine is served at this hour, and after it he cites and strikes off nothing.
 pub const fine_hour = 6
@@ -54,6 +54,12 @@ pub fn Case.count(self, move: Move) -> Int { @turns.count(turn => turn.answer.mo
 pub fn Case.habit(self) -> Move? {
   most = Move.all.map(move => @count(move)).max()
   @turns.map(turn => turn.answer.move()).last_where(move => @count(move) == most)
+}
+
+// Returns the regulation that lets the aurora stay, or none before dawn.
+pub fn Case.ruling(self) -> Ruling? {
+  if not @is_closed() { return none }
+  @plot.rulings.first_where(ruling => @habit() == ruling.habit)
 }
 
 // Returns the colors that the aurora has changed to, in order.

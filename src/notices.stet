@@ -157,6 +157,16 @@ fn summons(edit poet: Poet, case: Case) -> Section {
   Section { title: "Summons to the Sun, as Registered Keeper", paragraphs: [sonnet] }
 }
 
+fn dawn(edit poet: Poet, case: Case) -> List<Section> {
+  ruling = case.ruling() else panic("every habit has a ruling")
+  search: List<Text> = ["search.open", "search.dead_end", "search.dead_end"]
+  [
+    paper(edit poet, case, "Search of the Regulations", search),
+    paper(edit poet, case, "Determination", ["ruling.{ruling.name}", "order.{ruling.name}"]),
+    paper(edit poet, case, "End of Shift", ["farewell", "farewell.call"]),
+  ]
+}
+
 fn papers(edit poet: Poet, case: Case) -> List<Section> {
   match case.paper() {
     :announcement => [announcement(edit poet, case)]
@@ -167,7 +177,7 @@ fn papers(edit poet: Poet, case: Case) -> List<Section> {
     :resolution => [resolution(edit poet, case)]
     :fine => [itemized_fine(edit poet, case)]
     :summons => [summons(edit poet, case)]
-    else => []
+    :search => dawn(edit poet, case)
   }
 }
 
@@ -181,6 +191,8 @@ pub fn write(edit poet: Poet, case: Case) -> List<Section> {
   var sections = List<Section>()
   if case.turns.last() is some(turn) { sections.push(reply(edit poet, case, turn)) }
   sections.append(papers(edit poet, case))
-  sections.push(remark(edit poet, case))
+
+  // By dawn he has stopped keeping his feelings to the box.
+  if not case.is_closed() { sections.push(remark(edit poet, case)) }
   sections
 }

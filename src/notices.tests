@@ -143,3 +143,10 @@ test "the Sun is summoned in a sonnet that quotes the latest excuse" (seed: Int,
   expect mentions(sonnet, "keeper")
   if played.excuses().last() is some(excuse) { expect mentions(sonnet, excuse.quote) }
 }
+
+test "at dawn he finds a regulation to suit the aurora's habit" (seed: Int, habit: Move) {
+  (played, written) = play(seed, [habit, habit, habit, habit, :appeal, :apologize, :color, :spread])
+  expect played.ruling()?.habit == habit
+  expect titled(written[8..], "Search of the Regulations").size == 1
+  expect titled(written[8..], "Determination").size == 1
+}

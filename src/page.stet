@@ -117,6 +117,10 @@ pub fn schedules(case: Case) -> Text {
   }
 
   text.add(account_row("Total", "£{case.ledger.fine}"))
-  status = if case.is_closed() { "Payable in person, any clear night." } else { "Adjourned." }
+  status = match case.ruling() {
+    some(ruling) => "The aurora may stay, {ruling.grounds}.\nPayable in person, any clear night."
+    none => "Adjourned."
+  }
+
   text + "\n{status}\nSigned, {case.plot.attendant}, Night Attendant.\n"
 }

@@ -1,7 +1,7 @@
 // What a seed settles before the night begins: the cast, the order of the paperwork, and what the
 // aurora will have to offer.
 import random
-import ./aurora { Apology, Color, Excuse, Place }
+import ./aurora { Apology, Color, Excuse, Move, Place }
 
 // The aurora answers once an hour, from eleven o'clock until six.
 pub const answer_count = 8
@@ -45,6 +45,18 @@ pub table Subplot | first_title: Str        | second_title: Str         | offens
   kenneth         | "Disputed Jurisdiction" | "Result of Arbitration"   | "seeing other parking staff"
 }
 
+// The regulation that lets the aurora stay, if this has been its habit.
+pub table Ruling | habit: Move | grounds: Str {
+  pending        | :appeal     | "until its appeal is heard"
+  exhibit        | :appeal     | "as evidence"
+  guest          | :apologize  | "as a guest of the staff"
+  lost_property  | :apologize  | "as lost property"
+  lighting       | :color      | "as site lighting"
+  listed         | :color      | "as a listed window"
+  enclosure      | :spread     | "since the car park is parked in it"
+  wide_load      | :spread     | "until an escort is found"
+}
+
 pub const drivers: List<Text> = [
   "Maureen", "Derek", "Brenda", "Tariq", "Magda", "Winston", "Janice",
 ]
@@ -59,7 +71,8 @@ pub data Plot {
   defect: Defect,
   attempt: Attempt,
   subplot: Subplot,
-  papers: List<Paper>,  // by hour
+  papers: List<Paper>,    // by hour
+  rulings: List<Ruling>,  // in the order in which he'd come across them
   // The rest are in the order in which the aurora would use them.
   excuses: List<Excuse>,
   apologies: List<Apology>,
@@ -97,6 +110,7 @@ pub fn draw(edit rng: random.Rng) -> Plot {
     attempt: pick(edit rng, Attempt.all),
     subplot: pick(edit rng, Subplot.all),
     papers: running_order(edit rng),
+    rulings: rng.sample(Ruling.all, Ruling.all.size),
     excuses: rng.sample(Excuse.all, answer_count),
     apologies: rng.sample(Apology.all, answer_count),
     // The aurora starts out green, so that comes round last.

@@ -10,9 +10,10 @@ advance dance france glance
 afloat coat note quote wrote
 afraid arcade=cascade displayed made paid parade stayed
 again men pen ten then
-ago=go below=low flow grow know=no oh=owe pimlico snow so tow
+age page
+ago=go below=low dough flow grow know=no oh=owe pimlico row snow so tow
 agreed deed read speed
-air anywhere=aware=everywhere=where bear care fair hair swear there
+air anywhere=aware=everywhere=where bear care chair fair hair swear there
 alive five
 all call scrawl small tall wall
 allow anyhow now plough
@@ -20,6 +21,7 @@ alone cone own phone shown zone
 aloud proud
 amends friends
 amount count
+appears spheres tears years
 append bend end friend
 applied aside=inside=outside cried denied hide lied occupied slide tried wide
 apply by certify dry eye=i july sky tie try why=y
@@ -29,25 +31,28 @@ arrived survived
 ask flask
 atones cones thrones
 away=way bay day display gray may pay say stay
-b=be dundee fee free he me plea sea=see tea three v
+b=be c=sea=see dundee fee free he me plea tea three v
 back black slack track
+bag flag jag tag
 banks thanks
 banned hand land
 barred card disregard hard yard
 bays blaze days
-bed fed head=overhead instead led red said shed
+bed bread dead=instead fed head=overhead led red said shed
 before=for=four drawer floor more roar store swore
-behold=hold cold fold gold told
+behaved caved saved waived
+behind find mind signed underlined
+behold=hold cold fold gold old told
 believed received
-bell well
+bell tell well
 belt knelt
-bent cement=meant dent kent scent=sent went
+bent cement=meant dent kent scent=sent tent went
 best chest vest west
 bill hill ill nil phil rhyl still will
 bins shins
 bird heard word
 birth earth
-bit grit it remit writ
+bit fit grit it remit writ
 blink brink ink pink think wink
 blot hot lot not slot
 blue do due=overdue loo new queue sue through too=two true view yew=you
@@ -57,38 +62,39 @@ book look shook
 both oath
 brass glass grass pass
 breath death
-breeze keys knees pleiades squeeze
+breeze fees keys knees please pleiades squeeze
 brief overleaf
-bright height kite light=polite=satellite night=overnight right sight tight white
+bright height kite light=polite=satellite night=overnight=tonight right sight=site tight white
 buff enough rough
 build spilled
 bun done none one sun ton
 but hut shut
+came claim flame frame name same shame
 campaign=pane chain plain=plane rain=terrain spain
-can plan van
+can man plan van
 cars stars
-case face place space
+case deface=face place space
 cash dash
-cashier deer fear hear=here severe year
-caved waived
+cashier clear deer fear hear=here severe year
 chains mains
 chalk walk
 change strange
 charge large
 cheap deep sheep steep
+check neck
 child mild
 chin in
 chips skips
-claim flame frame name same shame
-clamp damp ramp stamp
-clock=o'clock frock shock
+clamp damp lamp ramp stamp
+clock=o'clock frock lock shock
 code load road
 complete eat feet heat meet neat receipt sheet street
 cost frost
 cough off
+could good would
 court report
-creek speak week
-crime=rhyme overtime=time sublime
+creek leak speak week
+crime=rhyme grime overtime=time sublime
 crown down gown town
 cup up
 dark park remark
@@ -98,9 +104,10 @@ delightful frightful
 denise police
 did lid
 dirty thirty
-disguise eyes lies unwise
+disguise eyes lies size unwise
 disgust just
 disperse hearse reverse=verse worse
+disproved removed
 dog log
 dress yes
 drift gift lift miffed shift
@@ -115,10 +122,8 @@ faint paint saint
 field yield
 fifty thrifty
 file pile smile while
-find underlined
 fine line mine nine shine sign whine
 first rehearsed
-flag jag
 flat hat that
 foot put
 forgave waive
@@ -127,7 +132,6 @@ forty sporty
 full pull
 gates plates states
 gazed raised
-good would
 goods woods
 grounds pounds
 have lav
@@ -161,9 +165,8 @@ seal wheel
 shape tape
 shelve twelve
 six sticks
-spheres tears years
+spring thing wing
 stop top
 teeth underneath
-thing wing
 translating waiting
 unfurled world

@@ -17,7 +17,7 @@ re.PORT ROW
 
 # The announcement
 ~af.ter a.GAIN BOL.lard CLAMPED ~cor.re.SPOND.ence CUS.tom CUS.tom.er e.VAN.gel.ists ex.PECT FAIR.ly
-FIG.ure FIND FLASK HEARSE ~here HUT ~i'm ~i've LE.ni.ent LI.brar.y LIT.tle LO.cal MAY MEN
+FIG.ure FIND FLASK HEARSE ~here HUT ~i'm ~i've LE.ni.ent LI.brar.y LIT.tle LO.cal ~may MEN
 MI.cro.~phone MIN.utes MO.bile MOR.ris NA.ture ~near o'.CLOCK ~off PEN PIE PLEAS.ant PUT re.LA.tions
 re.VERSE SEEN SEV.en SHUT SIM.ple SIX SIX.ty START.ing TAB.ard TAKE TEN TICK.et.ed ~till TOLD TORCH
 TWO USE ven.TRIL.o.quists VERSE ~who WRIT.ing
@@ -40,7 +40,7 @@ HEM.i.~sphere HIGH.est HOG.ging HOLD HON.est HOV.er.ing HUM.ming HUN.dred ~i'll 
 i.RON.ic ~it's ~just KEEP KEEP.ing KNELT LAD.der LANE LANES LAW.ful LEAD.ing LEAV.ing LEEKS LET
 LIGHT LIGHT.ning LIGHTS LIKE LINE LINES LIN.ing LIVE LOI.ter.ing LONG LOOK.ing LOVE.ly MADE MAKE
 MAK.ing MAR.ket MAT.ter MAUVE MAY.be MID.~wife MINE MO.ment MONTH.ly MOON MOOR.ing MOORS MORE MUSE
-MUST NAME NEI.ther NEV.er NIGHT NINE ~nine.~teen NINE.ty NOR.dic NOTE NOTH.ing ~now NUM.ber O oc.CUR
+~must NAME NEI.ther NEV.er NIGHT NINE ~nine.~teen NINE.ty NOR.dic NOTE NOTH.ing ~now NUM.ber O oc.CUR
 OF.fi.cer of.FI.cial ONCE ~one ON.ly ON.~set o.RI.on's OTH.er OUGHT O.ver O.ver.~flow ~o.ver.HEAD
 ~o.ver.STAY.ing ~o.ver.STIM.u.~lat.ing PAD PAID PA.pers PA.per.~work PARKED PARK.ing PART pa.TROL
 PAY PAY.a.ble PEEL PEO.ple's PHYS.ics PIES PINK PLATE PLATES PLEASE PLEI.a.~des POLE POS.ing POUNDS
@@ -195,3 +195,13 @@ LIE LIED LORD LOVE.li.est MET MIL.lion MIN.ster NAMED NEC.ta.~rines NOD.ded NOON
 ob.SERVED ob.STRUC.tion ~oc.cu.PA.tion of.FEND.er ~out.~right OWNED POST.~code POST.ed POURED
 PREM.is.es PULL RA RIP.en.ing SHIM.mered SILK SITS SOL SOLE SPEEDS STANDS STOP STO.ry STRAN.ger's
 SUM.moned SYD.ney TAUGHT TEN.der.ness TRAD.er TUES.day un.WISE VAUX.hall WHETH.er WINDS WIN.ter's
+
+# Dawn
+AGE AN.y.~thing ap.PEARS ap.PEN.dix AR.gued a.SLEEP as.SORT.ed BANGED BATS be.HAVED BLACK.~bird's
+BLANK BREAD C CHAIR CHARG.ing CHECK CHIEF CIR.cus CLEAR CLERK CLOWN COL.ored con.DUCTS CON.tract
+de.FACE dis.PROVED DOUGH e.LEC.tric EMP.ty ES.cort ex.EMPT ex.EMPTS ex.HIB.it F FADE FEES FIND.er
+FIX.ture FLAGS FOLD.ed GAIN GRADE GREAT GRIME GUEST HARM.less HERE'S HID.den I.tem KEEP.er's LAMP
+LATE.ly LEAK LESS.er LIGHT.ing LIST.ed LOCK MAN'S MOTH NECK NEEDS OR.der.ly PAGE PAR.ent PASS.es
+PROP.er.ty RA.di.~a.tor re.MAIN re.MOVED re.TAINED ROOST.ing SAVED SEC.tion SITE SIZE SPRING
+START.ed TAG TENT ~they'd THICK THIN TIMES ~ump.~teen un.TIL VAN.dal.~ized VOL.umes WANT
+SER.vice TERMS
