@@ -157,12 +157,22 @@ fn summons(edit poet: Poet, case: Case) -> Section {
   Section { title: "Summons to the Sun, as Registered Keeper", paragraphs: [sonnet] }
 }
 
+fn review_of_evidence(edit poet: Poet, case: Case) -> Section {
+  excuses = case.excuses()
+  opening = if excuses.is_empty() { "review.no_excuse" } else { "review.open" }
+  var stanzas: List<Stanza> = [poet.compose(opening)]
+  for excuse in excuses { stanzas.push(poet.compose("review.{excuse.name}")) }
+  Section { title: "Review of the Evidence", paragraphs: [stanzas] }
+}
+
 fn dawn(edit poet: Poet, case: Case) -> List<Section> {
   ruling = case.ruling() else panic("every habit has a ruling")
   search: List<Text> = ["search.open", "search.dead_end", "search.dead_end"]
   [
     paper(edit poet, case, "Search of the Regulations", search),
+    review_of_evidence(edit poet, case),
     paper(edit poet, case, "Determination", ["ruling.{ruling.name}", "order.{ruling.name}"]),
+    paper(edit poet, case, "Any Other Business", ["{subplot_outcome(case)}.coda"]),
     paper(edit poet, case, "End of Shift", ["farewell", "farewell.call"]),
   ]
 }

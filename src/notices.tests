@@ -150,3 +150,15 @@ test "at dawn he finds a regulation to suit the aurora's habit" (seed: Int, habi
   expect titled(written[8..], "Search of the Regulations").size == 1
   expect titled(written[8..], "Determination").size == 1
 }
+
+test "every excuse comes back at dawn, and none is quoted unless given" (
+  seed: Int,
+  moves: [Move; 8],
+) {
+  (played, written) = play(seed, moves)
+  for excuse in aurora.Excuse.all {
+    given_at = played.turns.find_where(turn => turn.answer == :appeal(excuse))
+    expect mentions(titled(written, "Review"), excuse.quote) == (given_at is not none)
+    for notice in written[..=(given_at else 8)] { expect not mentions(notice, excuse.quote) }
+  }
+}

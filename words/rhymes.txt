@@ -12,8 +12,8 @@ afraid arcade=cascade displayed made paid parade stayed
 again men pen ten then
 age page
 ago=go below=low dough flow grow know=no oh=owe pimlico row snow so tow
-agreed deed read speed
-air anywhere=aware=everywhere=where bear care chair fair hair swear there
+agreed deed plead read speed
+air anywhere=aware=everywhere=where bear care chair fair hair square swear there
 alive five
 all call scrawl small tall wall
 allow anyhow now plough
@@ -21,17 +21,18 @@ alone cone own phone shown zone
 aloud proud
 amends friends
 amount count
+antipodes=pleiades breeze fees keys knees please squeeze
 appears spheres tears years
 append bend end friend
 applied aside=inside=outside cried denied hide lied occupied slide tried wide
 apply by certify dry eye=i july sky tie try why=y
 are czar
-around found sound unbound
+around ground found pound sound unbound wound
 arrived survived
 ask flask
 atones cones thrones
-away=way bay day display gray may pay say stay
-b=be c=sea=see dundee fee free he me plea tea three v
+away=way bay day display gray may pay say sleigh stay
+b=be c=sea=see dundee fee free he me plea she tea thee three v
 back black slack track
 bag flag jag tag
 banks thanks
@@ -47,8 +48,8 @@ believed received
 bell tell well
 belt knelt
 bent cement=meant dent kent scent=sent tent went
-best chest vest west
-bill hill ill nil phil rhyl still will
+best chest rest vest west
+bill hill ill nil phil rhyl seville still will
 bins shins
 bird heard word
 birth earth
@@ -62,7 +63,6 @@ book look shook
 both oath
 brass glass grass pass
 breath death
-breeze fees keys knees please pleiades squeeze
 brief overleaf
 bright height kite light=polite=satellite night=overnight=tonight right sight=site tight white
 buff enough rough
@@ -92,7 +92,7 @@ complete eat feet heat meet neat receipt sheet street
 cost frost
 cough off
 could good would
-court report
+court report short
 creek leak speak week
 crime=rhyme grime overtime=time sublime
 crown down gown town
@@ -114,7 +114,7 @@ drift gift lift miffed shift
 dropped stopped
 drove grove hove mauve stove
 duck truck
-east leased
+east leased=least
 eighty weighty
 eleven heaven seven
 exact tact
@@ -132,6 +132,8 @@ forty sporty
 full pull
 gates plates states
 gazed raised
+give live
+god odd
 goods woods
 grounds pounds
 have lav
@@ -158,6 +160,7 @@ photograph staff
 pipe swipe
 plans vans
 plenty twenty
+ring spring thing wing
 rude viewed
 sail=sale scale veil
 sank swank tank
@@ -165,7 +168,6 @@ seal wheel
 shape tape
 shelve twelve
 six sticks
-spring thing wing
 stop top
 teeth underneath
 translating waiting

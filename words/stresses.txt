@@ -205,3 +205,10 @@ LATE.ly LEAK LESS.er LIGHT.ing LIST.ed LOCK MAN'S MOTH NECK NEEDS OR.der.ly PAGE
 PROP.er.ty RA.di.~a.tor re.MAIN re.MOVED re.TAINED ROOST.ing SAVED SEC.tion SITE SIZE SPRING
 START.ed TAG TENT ~they'd THICK THIN TIMES ~ump.~teen un.TIL VAN.dal.~ized VOL.umes WANT
 SER.vice TERMS
+
+# Loose ends
+an.TIP.o.~des at.TEND.ance BAD.ly BEAR.ing BLOWS BOUGHT CARDS CLAIMED con.VEY EGG
+FEATH.er GLAD ~half.~way JOY LEAST LOVED NAM.ing NEAR.ly OR.bit PIT.y PLEAD PLEAD.ed POUND PROP
+READS REST RHYMES SAT.el.~lites SEEMS se.VILLE SHONE SLEIGH SOLD SQUARE TEACH THEE TIPPED TOWED
+WANT.ed ~we'll WOR.ship WOUND
+HEAD.ing
