@@ -8,10 +8,11 @@ import ./night { Night }
 
 // Notice to the Aurora: answer for the northern lights, which are parked without a permit.
 data Options {
-  seed: Int?,  // the case number: the same seed and answers give the same night
+  seed: Int?,       // the case number: the same seed and answers give the same night
+  keep: cli.File?,  // save the whole case in this new file, instead of printing it
 }
 
-Options is cli.Cli { seed as "-s --seed N" }
+Options is cli.Cli { seed as "-s --seed N", keep as "-k --keep FILE" }
 
 // Returns none if the player quits, or the input ends.
 fn ask(edit input: io.Reader, case: Case) -> Answer? {
@@ -26,7 +27,24 @@ fn ask(edit input: io.Reader, case: Case) -> Answer? {
   }
 }
 
+fn print_case(shift: Night) {
+  io.write_stdout("\n{"- ".repeat(17)}tear here{" -".repeat(17)}\n\n{shift.case_file()}")
+}
+
+// If the case can't be saved it's printed, so that the night isn't lost.
+fn save_case(shift: Night, file: cli.File) {
+  io.save_new(file.path(), shift.case_file()) catch e {
+    print_case(shift)
+    fail e
+  }
+
+  io.write_stdout("\nThe whole case is filed in {file.text()}.\n")
+}
+
 fn play(options: Options) {
+  // It's kinder to say this at dusk than at dawn.
+  if options.keep is some(file) and io.exists(file.path()) { fail io.error(file.path(), :exists) }
+
   var input = io.stdin(), shift = Night(options.seed else Random.below(1_000_000))
   io.write_stdout(shift.correspondence())
   while not shift.case.is_closed() {
@@ -34,13 +52,15 @@ fn play(options: Options) {
     io.write_stdout("\n" + shift.answer(answer))
   }
 
+  if options.keep is some(file) { return save_case(shift, file) }
+
   // Without a pause, the case file would scroll the ending away before it had been read.
   if shift.case.is_closed() {
     io.write_stdout("\nPress Enter, and the machine will print the whole case.\n")
     _ = input.read_line()
   }
 
-  io.write_stdout("\n{"- ".repeat(17)}tear here{" -".repeat(17)}\n\n{shift.case_file()}")
+  print_case(shift)
 }
 
 fn main() -> u8 {

@@ -1,5 +1,5 @@
 // These tests run the real main on a simulated machine.
-import server/scenarios { run_command }
+import server/scenarios { read_file, run_command, write_file }
 
 fn with_tool(scene: fn()) { scenarios.run(main, autostart: false, scene) }
 
@@ -52,4 +52,29 @@ test "a night with no seed can be played again by its case number" with scenario
 
 test "a bad option is refused" with scenarios {
   with_tool(() => { expect run_command("--seed north").exit_code == 2 })
+}
+
+test "--keep saves the case that would have been printed" with scenarios {
+  with_tool(() => {
+    run = run_command("--seed 7 --keep case.txt", input: "1\n4\n")
+    expect run.exit_code == 0 and run.stdout.ends_with("The whole case is filed in case.txt.\n")
+    expect read_file("case.txt") == tear(run_command("--seed 7", input: "1\n4\n").stdout).1
+  })
+}
+
+test "--keep refuses a file that exists, before the night begins" with scenarios {
+  with_tool(() => {
+    write_file("case.txt", "last night")
+    run = run_command("--keep case.txt", input: "1\n")
+    expect run.exit_code == 1 and run.stdout == "" and run.stderr.contains("case.txt")
+    expect read_file("case.txt") == "last night"
+  })
+}
+
+test "a case that can't be saved is printed" with scenarios {
+  with_tool(() => {
+    run = run_command("--seed 7 --keep nowhere/case.txt", input: "1\n")
+    expect run.exit_code == 1 and run.stderr.contains("nowhere/case.txt")
+    expect run.stdout == run_command("--seed 7", input: "1\n").stdout
+  })
 }
