@@ -114,8 +114,8 @@ pub fn Case.offer(self, move: Move) -> Answer {
   require not @is_closed()
 
   match move {
-    :appeal => :appeal(@plot.excuses[@count(move)])
-    :apologize => :apologize(@plot.apologies[@count(move)])
+    :appeal => :appeal(@plot.excuses[@hour()])
+    :apologize => :apologize(@plot.apologies[@hour()])
     :color => :color(@next_color())
     :spread => :spread(@plot.places[@count(move)])
   }

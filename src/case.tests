@@ -36,3 +36,8 @@ test "a tie for the aurora's habit goes to the later move" {
   expect after(0, [:spread, :spread, :appeal]).habit() == :spread
   expect after(0, [:appeal, :spread, :spread, :appeal, :color]).habit() == :appeal
 }
+
+test "an excuse or an apology is on offer for one hour only" (seed: Int) {
+  move = each(Move.appeal, Move.apologize)
+  expect after(seed, []).offer(move) != after(seed, [:spread]).offer(move)
+}

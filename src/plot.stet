@@ -71,13 +71,12 @@ pub data Plot {
   defect: Defect,
   attempt: Attempt,
   subplot: Subplot,
-  papers: List<Paper>,    // by hour
-  rulings: List<Ruling>,  // in the order in which he'd come across them
-  // The rest are in the order in which the aurora would use them.
-  excuses: List<Excuse>,
-  apologies: List<Apology>,
-  colors: List<Color>,
-  places: List<Place>,
+  papers: List<Paper>,       // by hour
+  rulings: List<Ruling>,     // in the order in which he'd come across them
+  excuses: List<Excuse>,     // by hour
+  apologies: List<Apology>,  // by hour
+  colors: List<Color>,       // in the order in which they're offered
+  places: List<Place>,       // nearest first
 }
 
 fn pick<T: Copy>(edit rng: random.Rng, items: [T]) -> T {
