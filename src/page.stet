@@ -4,6 +4,7 @@ import ./aurora { Answer }
 import ./case { Case, Register }
 import ./ledger { Citation, Hour }
 import ./notices { Section }
+import ./stanza { Stanza }
 
 const width = 80
 
@@ -50,13 +51,22 @@ fn heading(case: Case) -> Text {
   text + "The sky:      {case.color().name}, {brightness(case.register())} over {place}\n"
 }
 
+// Lines with fewer beats than the first are set in, which shows a reader the tune.
+fn stanza_text(stanza: Stanza) -> Text {
+  var text = ""
+  for at, line in stanza.lines {
+    is_short = stanza.form.beats[at] < stanza.form.beats[0]
+    text.add(indented(line, if is_short { "     " } else { "  " }))
+  }
+
+  text
+}
+
 fn section_text(section: Section) -> Text {
   var text = "\n{section.title.upper_ascii()}"
   for paragraph in section.paragraphs {
     text.add("\n")
-    for stanza in paragraph {
-      for line in stanza.lines { text.add(indented(line, "  ")) }
-    }
+    for stanza in paragraph { text.add(stanza_text(stanza)) }
   }
 
   text

@@ -1,4 +1,5 @@
 import random
+import ./poet { Poet }
 
 test "a line that's too wide is turned over, and loses no word" {
   expect indented("short", "  ") == "  short\n"
@@ -25,4 +26,10 @@ test "a pardon shows on its hour's notice, and in the account" {
   expect back_page.contains("11 p.m.   \"I didn't see the sign.\"\n")
   expect back_page.contains(account_row("11 p.m.   shining in a reckless way", "struck off"))
   expect back_page.contains("Adjourned.")
+}
+
+test "a limerick's short lines are set in" {
+  var attendant = Poet(random.new(0))
+  text = stanza_text(attendant.compose("warning.close"))
+  expect text.lines().map(line => line.size - line.trim_start().size) == [2, 2, 5, 5, 2]
 }
