@@ -1,7 +1,8 @@
-import ./aurora { Apology, Color, Excuse, Place }
+import ./aurora { Apology, Color, Excuse, Move, Place }
 import ./case
 import ./facts as phrased
 import ./money
+import ./notices
 import ./plot { Attempt, Defect, Subplot }
 
 fn draft_lines(source: Str, facts: [Fact], seed: Int) -> List<Text>? {
@@ -104,4 +105,25 @@ test "every wording in the book can be used" {
   }
 
   expect unusable == []
+}
+
+test "every pattern in the book turns up in some night" {
+  set_time_limit(120s)
+  var seen = Set<Int>()
+  for seed in 0..1500 {
+    var rng = random.stream(seed, 2), poet = Poet(random.stream(seed, 1))
+    var played = case.Case(random.stream(seed, 0))
+    favorite = Move.all[seed % 4]
+    _ = notices.write(edit poet, played)
+    while not played.is_closed() {
+      played.answer(played.offer(if rng.chance(0.7) { favorite } else { Move.all[rng.below(4)] }))
+      _ = notices.write(edit poet, played)
+    }
+
+    seen.add_all(poet.spent)
+  }
+
+  for at, pattern in book.patterns {
+    expect (pattern.lines[0][0], seen.has(at)) == (pattern.lines[0][0], true)
+  }
 }
