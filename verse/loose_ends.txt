@@ -27,7 +27,7 @@ I'll prop the gate in case it blows again.
 
 == review.airborne : heroic
 You swore that you had never touched the ground.
-The same cannot be said of staff, I've found.
+You touched the staff, however, I have found.
 
 == review.ancient : heroic
 So you were here before the lines. I see

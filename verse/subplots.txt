@@ -1,5 +1,5 @@
-# One of these happens each night. It begins in one hour (arrival, trouble) and is settled in a later
-# one (crisis): one way if the aurora is meek and appeals or apologizes, and another if it's bold.
+# One of these happens each night. It begins in one hour (arrival, trouble) and is settled in a
+# later one (crisis): one way if the aurora meekly appeals or apologizes, and another if it's bold.
 
 == audit.arrival : long_measure
 Head Office rang. Their screen has shown
@@ -135,7 +135,7 @@ and wants no more to do with banks.
 
 == machine.crisis : long_measure
 The pay machine's still got that look.
-A man has switched it on again.
+The engineer's been round again.
 He says it isn't in the book,
 but it's a thing he's seen in men.
 

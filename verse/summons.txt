@@ -42,7 +42,7 @@ or ripening some stranger's nectarines,
 it poured its {hue} out upon the snow,
 and taught a row of skips what glory means.
 
-# The third quatrain produces the latest excuse, or if there's been none, what the aurora did instead.
+# The third quatrain produces the latest excuse, or else what the aurora has done instead.
 
 == summons.excuse : quatrain
 "So {excuse}?" I said.

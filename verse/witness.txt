@@ -38,9 +38,9 @@ and upside down, and singing. No,
 you don't know what I mean.
 
 I ran the forks up underneath
-to see if it would shift.
-In all my years, it's never once
-been me that got the lift.
+to see if it would shift,
+and, first time in my working life,
+it's me that got the lift.
 
 I'd put it at a thousand miles,
 of slim to wavy build,

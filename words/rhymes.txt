@@ -8,7 +8,7 @@ accused refused
 add bad dad had pad
 advance dance france glance
 afloat coat note quote wrote
-afraid arcade=cascade displayed made paid parade stayed
+afraid cascade displayed made paid parade stayed
 again men pen ten then
 age page
 ago=go below=low dough flow grow know=no oh=owe pimlico row snow so tow
@@ -27,7 +27,7 @@ append bend end friend
 applied aside=inside=outside cried denied hide lied occupied slide tried wide
 apply by certify dry eye=i july sky tie try why=y
 are czar
-around ground found pound sound unbound wound
+around found ground pound sound unbound wound
 arrived survived
 ask flask
 atones cones thrones

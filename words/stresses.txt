@@ -7,9 +7,9 @@
 # A spelling has one entry, so the verse may use "permit" only as a noun, for example.
 
 # Small words
-a an and as at from its my nor of or than the their to with your
-~am ~are ~be ~been ~but ~by ~can ~did ~do ~for ~had ~has ~have ~he ~i ~if ~in ~is ~it ~me ~no ~not
-~on ~out ~so ~that ~this ~up ~was ~we ~were ~will ~you
+a ~am an and ~are as at ~be ~been ~but ~by ~can ~did ~do ~for from ~had ~has ~have ~he ~i ~if ~in
+~is ~it its ~me my ~no ~not of ~on or ~out ~so than ~that the their ~this to ~up ~was ~we ~were
+~will with ~you your
 
 # The first couplet, and its near relations
 can.TEEN CUR.tain e.LEV.en FOLD ~four.~teen GREEN HEAV.en KIND.ly ma.CHINE ob.STRUCT.ing OWN.er
@@ -40,25 +40,24 @@ HEM.i.~sphere HIGH.est HOG.ging HOLD HON.est HOV.er.ing HUM.ming HUN.dred ~i'll 
 i.RON.ic ~it's ~just KEEP KEEP.ing KNELT LAD.der LANE LANES LAW.ful LEAD.ing LEAV.ing LEEKS LET
 LIGHT LIGHT.ning LIGHTS LIKE LINE LINES LIN.ing LIVE LOI.ter.ing LONG LOOK.ing LOVE.ly MADE MAKE
 MAK.ing MAR.ket MAT.ter MAUVE MAY.be MID.~wife MINE MO.ment MONTH.ly MOON MOOR.ing MOORS MORE MUSE
-~must NAME NEI.ther NEV.er NIGHT NINE ~nine.~teen NINE.ty NOR.dic NOTE NOTH.ing ~now NUM.ber O oc.CUR
-OF.fi.cer of.FI.cial ONCE ~one ON.ly ON.~set o.RI.on's OTH.er OUGHT O.ver O.ver.~flow ~o.ver.HEAD
-~o.ver.STAY.ing ~o.ver.STIM.u.~lat.ing PAD PAID PA.pers PA.per.~work PARKED PARK.ing PART pa.TROL
-PAY PAY.a.ble PEEL PEO.ple's PHYS.ics PIES PINK PLATE PLATES PLEASE PLEI.a.~des POLE POS.ing POUNDS
-pre.CISE PRES.ent PROB.a.bly PRO.tons PROUD PUT.ting QUEUE QUI.et RANGE re.CEIVED re.GARD re.GRET
-~reg.u.LA.tions re.TAIN RIB.bons RIGHT.ly RING RI.val's ROAD ROOF RU.in.ing RULED RUN SAME
-sas.KATCH.e.~wan SAY SCHED.ule SCRAWL SCROLL SEAS SEE SEE.ing SENSE SER.aphs SET SEV.en.~teen
-SEVEN.ty se.VERE ~shall SHAME SHEET SHIN.ing SHIP.ping SHOOT.ing SHORT.ly SHOW SHOW.ing SIGN SIGNED
-SIGNS SIM.ply ~since SING SIS.ter's ~six.~teen SLAN.der.ing SLIP.ping SNOW ~some SOME.~how SOME.one
-SOME.one's SOME.thing SOME.~where SOUND.ing SOUTH.ern SPACE SPAC.es SPILLED STAFF STAMP STAND.ing
-STAR STATE STATES STAY.ing STICK.y STILL STORE STRANGE STRUCK ~such TAK.en TAK.ing TAM.per.ing
-TAR.iff TAX.i.ing TEA TELL TEN.der.ing ~that's ~them them.SELVES ~then ~there ~there's ~they ~they'll
-THINK ~thir.~teen THIR.ty THREE THRONES ~through TICKED TICK.et TICK.ets TIME TIP.ping to.GETH.er
-TOO TOT.ted TOUCHED TOW.er.ing TOWN TRAD.ing TRAF.fic TRES.pass.ing TRIPPED TURN.ing TWELVE TWEN.ty
-TWICE UN.der un.FURLED un.LI.censed ~un.re.PENT.ant US.ing VANS VE.hi.cles VER.y VOICE VOL.vo
-WAIT.ing WAIVED WAK.ing WALL WAST.ing WATCHED WAY WELL WHALES WHAT ~when ~which ~while WHOLE
-WILL.ful WIND WIN.dow WISH with.IN with.OUT WORK.ing WORLD ~would WRITE WRONG YARD YEL.low ~you'd
-~you're ZONE
-PER.mit RECK.less SHOWN
+~must NAME NEI.ther NEV.er NIGHT NINE ~nine.~teen NINE.ty NOR.dic NOTE NOTH.ing ~now NUM.ber O
+oc.CUR OF.fi.cer of.FI.cial ONCE ~one ON.ly ON.~set o.RI.on's OTH.er OUGHT O.ver O.ver.~flow
+~o.ver.HEAD ~o.ver.STAY.ing ~o.ver.STIM.u.~lat.ing PAD PAID PA.pers PA.per.~work PARKED PARK.ing
+PART pa.TROL PAY PAY.a.ble PEEL PEO.ple's PER.mit PHYS.ics PIES PINK PLATE PLATES PLEASE PLEI.a.~des
+POLE POS.ing POUNDS pre.CISE PRES.ent PROB.a.bly PRO.tons PROUD PUT.ting QUEUE QUI.et RANGE
+re.CEIVED RECK.less re.GARD re.GRET ~reg.u.LA.tions re.TAIN RIB.bons RIGHT.ly RING RI.val's ROAD
+ROOF RU.in.ing RULED RUN SAME sas.KATCH.e.~wan SAY SCHED.ule SCRAWL SCROLL SEAS SEE SEE.ing SENSE
+SER.aphs SET SEV.en.~teen SEVEN.ty se.VERE ~shall SHAME SHEET SHIN.ing SHIP.ping SHOOT.ing SHORT.ly
+SHOW SHOW.ing SHOWN SIGN SIGNED SIGNS SIM.ply ~since SING SIS.ter's ~six.~teen SLAN.der.ing
+SLIP.ping SNOW ~some SOME.~how SOME.one SOME.one's SOME.thing SOME.~where SOUND.ing SOUTH.ern SPACE
+SPAC.es SPILLED STAFF STAMP STAND.ing STAR STATE STATES STAY.ing STICK.y STILL STORE STRANGE STRUCK
+~such TAK.en TAK.ing TAM.per.ing TAR.iff TAX.i.ing TEA TELL TEN.der.ing ~that's ~them them.SELVES
+~then ~there ~there's ~they ~they'll THINK ~thir.~teen THIR.ty THREE THRONES ~through TICKED TICK.et
+TICK.ets TIME TIP.ping to.GETH.er TOO TOT.ted TOUCHED TOW.er.ing TOWN TRAD.ing TRAF.fic
+TRES.pass.ing TRIPPED TURN.ing TWELVE TWEN.ty TWICE UN.der un.FURLED un.LI.censed ~un.re.PENT.ant
+US.ing VANS VE.hi.cles VER.y VOICE VOL.vo WAIT.ing WAIVED WAK.ing WALL WAST.ing WATCHED WAY WELL
+WHALES WHAT ~when ~which ~while WHOLE WILL.ful WIND WIN.dow WISH with.IN with.OUT WORK.ing WORLD
+~would WRITE WRONG YARD YEL.low ~you'd ~you're ZONE
 
 # Defects, and remarks for office use
 ad.MIT af.FECT.ed AL.so AL.ways AM.ber an.OTH.er AN.y AN.y.~one a.ROUND ar.RIVE AR.rows ART at.TACH
@@ -88,18 +87,17 @@ a.BOUT ac.CORD.ing A.cre.age AG.es AG.i.~tat.ed a.GO AIR a.MOUNT AN.y.~where ar.
 at.TACHED aus.TRA.lis AU.thor a.WARE ~back.~date BAG be.COME BEND BIL.lion BLEW BOTH BOUND
 BREAK.~downs BROUGHT CALLED cas.CADE CHANG.ing CLAIM COM.et COM.ing com.PLETE com.POSED con.FESS.ing
 CON.tact CON.ti.nents con.TIN.ues con.TROL COUNT COURT CUL.pa.ble DEER de.LIV.er.ies DIF.ferent
-dis.GUISE dis.PLAYED DOCK.et DO.ing DRAWER EAR.li.er ELSE EM.bas.sy e.NOR.mous EN.ter EN.tered
+dis.GUISE dis.PLAYED DOCK.et DO.ing DOT DRAWER EAR.li.er ELSE EM.bas.sy e.NOR.mous EN.ter EN.tered
 ER.ror EV.ery.~bod.y's ex.PLAIN FA.vor.ite FILE FOND FOOT for.GOT.ten FRAME GAS GET.ting GOWN
 GUILT.y HAZ.ard HEARD ~her HOME HOPED HOT HOUR HOURS HOV.er.~craft how.EV.er ~i'd im.MUNE
 in.AD.e.quate INK in.STEAD KNOW LARS LED LIES LIT LIVES LOCKED LOG LOT main.TAINED ME.te.or
 ME.te.ors ME.ter MONTHS MOV.ing MUD.dled my.SELF NEED.ed NEW nor.WE.gians NOTE.~book OATH ODD
-OP.er.~a.tor our OUT.er OUT.fits PAR.ti.cles PAY.ment PEN.guin PILE PLEA POS.i.tive RA.di.ance
-re.CEIPT REC.ords re.FER ~reg.u.LA.tion re.TURN RO.mans RUNG SAND.wich SAYS SCHEME'S SEALED
-SEN.tence SEP.arate SET.tled SIGN.age SIS.ter SLOT SO.lar SOR.ry SOUTH SPO.ken STAR.tle STATE.ment
-STO.ry's SUN sup.PORT SURE sur.VIVED SWAN SWE.den SWORE THING ~though THOUGHT TONS TOOK
-TRAM.po.~lines trans.LAT.ing TRI.an.gle TRIP.li.cate TRUST un.LIM.it.ed WASH WEIGHT WEREN'T ~what's
-~where's ~why WON.der WROTE YEAR ~yet ~you've
-DOT pre.CISE.ly SHARP STROKE
+OP.er.~a.tor our OUT.er OUT.fits PAR.ti.cles PAY.ment PEN.guin PILE PLEA POS.i.tive pre.CISE.ly
+RA.di.ance re.CEIPT REC.ords re.FER ~reg.u.LA.tion re.TURN RO.mans RUNG SAND.wich SAYS SCHEME'S
+SEALED SEN.tence SEP.arate SET.tled SHARP SIGN.age SIS.ter SLOT SO.lar SOR.ry SOUTH SPO.ken STAR.tle
+STATE.ment STO.ry's STROKE SUN sup.PORT SURE sur.VIVED SWAN SWE.den SWORE THING ~though THOUGHT TONS
+TOOK TRAM.po.~lines trans.LAT.ing TRI.an.gle TRIP.li.cate TRUST un.LIM.it.ed WASH WEIGHT WEREN'T
+~what's ~where's ~why WON.der WROTE YEAR ~yet ~you've
 
 # Apologies
 ~ab.er.DEEN ac.KNOWL.edge ad.VANCE a.LARMS al.LOWED a.MENDS a.POL.o.gy ~at.mos.PHER.ic at.TEMPT.ed
@@ -122,48 +120,45 @@ CUS.tard DAY DEC.ade de.LIGHT.ful DENT DEP.ot DESK DOCK DOC.tor DOG.ger DRAFTS D
 DROVE EAST.er EGGS EI.ther e.NOUGH en.TI.tle EV.ery.~thing FAINT FEEL FEW FINN FIRST FISH.er
 FOOL.ish FORCED FORE.~cast FOR.ties FRIGHT.ful FROCK FU.ture GLO.ry GO.ing GOLD.~fish GOT GOWNS
 GRAV.el GRA.vy GULF HAL.i.~fax HAM.sters HAP.pen HARD HAUL.age ~he's HEAD HOVE HULL hys.TER.ics
-IM.pu.dent IN.di.~cate ~in.~to JUDG.ment JUNE KEN.neth's KNEW LAST LAW LET.ter LI.cens.ing LIM.it
-LIST.ing LOAD.ing LONG.ish LOOK LOOKS LOR.ry MAN.i.~fest.ly MAN.y MAR.gin MATCH MEANS MEET MEM.bers'
-MESS ~might MOOR.land MOST MOVE MUL.ti NEIGH.bors NO.tion NO.~where OF.fice OF.ten OLD OR.di.~nar.y
-PARK PARTS PAST PATCH PETS PHONE PLAN PROM.is.ing PULLED RAISED REACHED re.GRETS re.MARKED RE.~spray
-RE.tail RIGHT RIS.en ROOST.er ROUND.a.~bout RUBBED RU.mor RUN.ning SAINT SAW ~scan.di.NA.vi.a SCENT
-SCEP.ter SCOT.land SERVE SHADE SHEEP SHEP.herds SHINE SHOCK SHUTS SKIP SLIP.pers SMELL SOON
-SPEAK.ing SPITE SPREAD STACK.ing STEEP STOPPED STO.rey STOVE STRAIGHT STREAM STREET SUE SUITE SUM
-sur.REN.der sur.VIVE sus.PECT SWAN.sea TAIL.~back TANK.ers ~they've THINGS THOU.sand TOL.er.~ate
-to.NIGHT TOW.er TRACK TRADE TRY ~val.u.A.tion VAN VAR.i.ous VI.king WALK WANTS WA.ter WAV.ing WAYS
-WEST WORD YOUNG
-in.TEN.tions
+IM.pu.dent IN.di.~cate in.TEN.tions ~in.~to JUDG.ment JUNE KEN.neth's KNEW LAST LAW LET.ter
+LI.cens.ing LIM.it LIST.ing LOAD.ing LONG.ish LOOK LOOKS LOR.ry MAN.i.~fest.ly MAN.y MAR.gin MATCH
+MEANS MEET MEM.bers' MESS ~might MOOR.land MOST MOVE MUL.ti NEIGH.bors NO.tion NO.~where OF.fice
+OF.ten OLD OR.di.~nar.y PARK PARTS PAST PATCH PETS PHONE PLAN PROM.is.ing PULLED RAISED REACHED
+re.GRETS re.MARKED RE.~spray RE.tail RIGHT RIS.en ROOST.er ROUND.a.~bout RUBBED RU.mor RUN.ning
+SAINT SAW ~scan.di.NA.vi.a SCENT SCEP.ter SCOT.land SERVE SHADE SHEEP SHEP.herds SHINE SHOCK SHUTS
+SKIP SLIP.pers SMELL SOON SPEAK.ing SPITE SPREAD STACK.ing STEEP STOPPED STO.rey STOVE STRAIGHT
+STREAM STREET SUE SUITE SUM sur.REN.der sur.VIVE sus.PECT SWAN.sea TAIL.~back TANK.ers ~they've
+THINGS THOU.sand TOL.er.~ate to.NIGHT TOW.er TRACK TRADE TRY ~val.u.A.tion VAN VAR.i.ous VI.king
+WALK WANTS WA.ter WAV.ing WAYS WEST WORD YOUNG
 
 # The warning and the clamping order
-a.FLOAT AIM a.LARMED al.LOW AL.most a.LONE AN.y.~how ap.PLIED ap.PLIES ap.PLY ap.PROACHED ar.CADE
-as.CEND.ed at.TEMPT BANNED BARRED BEARS BEG be.NEATH BIL.low BIND BLIZ.zard BLUSHED BOLD BOLT BRASS
-BREACH BREEZE BRINK BROKE BUCK.et BUFF CARD CARS CASE CAUGHT CAU.tioned CER.ti.~fy CHAIN COL.ors
-con.SID.er CREEK CROWN DANC.ing DEAR de.CLINED DEEMED de.LETE de.NIED de.SCEND DISC ~dis.re.GARD
-DRIFT DROP DU.ly DWIN.dled e.CLIPSE em.PLOYED FAR FETCHED FINE'S FIN.ished FIRM FIT FLEW FOG
-FOR.mal.ly FORTH GAVE GLANC.ing GLARED GRANT GRANT.ed GRASS GRIT GROUND.ed GROUNDS GROVE HAND
-HEAV.en's HELD HEM ~here.~by HIGH HOOK HUR.ry im.MO.bile im.MO.bi.~lized in.SURED KEY KEYS KITE
-LAN.guage LASHED LAT.est LAW.less LENGTH LI.cense LIV.ing LOCK.ing LUNCH.~time LY.ing MAD.am MARCH
-MIFFED MORN.ing MYS.ti.cal NAIL NEAR.est NEAT NEXT NICE.ly NO.tice OB.jects OR.der OUT.come
-~o.ver.DUE ~o.ver.NIGHT PAD.lock PAR.af.fin PART.ly PAR.ty PAY.ing PEN.cil phe.NOM.e.na PIPE PLACE
-PLANS PLEAS.ure PLOUGH po.LAR.is po.LITE POW.ers pre.VENT.ed PRINT.ed PRI.vate pro.CE.dure pro.DUCE
-PUCE PUD.dle PUR.pose pur.SUED QUOTE RAIN.bow RAMP RARE.ly READ.y re.CLINED re.HEARSED re.LEASE
-re.MARK re.MOV.al re.MOVE RINGS RIP.pling RISK ROOTS ROUGH RULE RULES SANK SCAR.let SCENE SEAL
-se.CURE SEND SHARP.ened SHIFT SHIM.mer SHORT SIDE SIR SLACK SLICE SLIDE SMOOTH SNAPPED SPEAK
-STRAIGHT.ened STRING sug.GES.tion SUN.~set sup.PLY SWANK SWIPE SWOOP TANK TECH.ni.cally TEM.per.ate
-ter.RAIN ~there'll THERE.fore ~these TIDE TIE TRUE TRU.ly TRY.ing U.ni.~form USE.less VEST.ed
-VIS.i.tor's VOID WARNED WARN.ing WEEK WHEEL WHEEL.ing where.AS WINK ~won't WRIT YOURS your.SELF
-pa.RADE REAL.ly TREM.bling with.DRAW
+a.FLOAT AIM a.LARMED al.LOW AL.most a.LONE AN.y.~how ap.PLIED ap.PLIES ap.PLY ap.PROACHED as.CEND.ed
+at.TEMPT BANNED BARRED BEARS BEG be.NEATH BIL.low BIND BLIZ.zard BLUSHED BOLD BOLT BRASS BREACH
+BREEZE BRINK BROKE BUCK.et BUFF CARD CARS CASE CAUGHT CAU.tioned CER.ti.~fy CHAIN COL.ors con.SID.er
+CREEK CROWN DANC.ing DEAR de.CLINED DEEMED de.LETE de.NIED de.SCEND DISC ~dis.re.GARD DRIFT DROP
+DU.ly DWIN.dled e.CLIPSE em.PLOYED FAR FETCHED FINE'S FIN.ished FIRM FIT FLEW FOG FOR.mal.ly FORTH
+GAVE GLANC.ing GLARED GRANT GRANT.ed GRASS GRIT GROUND.ed GROUNDS GROVE HAND HEAV.en's HELD HEM
+~here.~by HIGH HOOK HUR.ry im.MO.bile im.MO.bi.~lized in.SURED KEY KEYS KITE LAN.guage LASHED
+LAT.est LAW.less LENGTH LIV.ing LOCK.ing LUNCH.~time LY.ing MAD.am MARCH MIFFED MORN.ing MYS.ti.cal
+NAIL NEAR.est NEAT NEXT NICE.ly NO.tice OB.jects OR.der OUT.come ~o.ver.DUE ~o.ver.NIGHT PAD.lock
+pa.RADE PAR.af.fin PART.ly PAR.ty PEN.cil phe.NOM.e.na PIPE PLACE PLANS PLEAS.ure PLOUGH po.LAR.is
+po.LITE POW.ers pre.VENT.ed PRINT.ed PRI.vate pro.CE.dure pro.DUCE PUCE PUD.dle PUR.pose pur.SUED
+QUOTE RAIN.bow RAMP RARE.ly READ.y REAL.ly re.CLINED re.HEARSED re.LEASE re.MARK re.MOV.al re.MOVE
+RINGS RIP.pling RISK ROOTS ROUGH RULE RULES SANK SCAR.let SCENE SEAL se.CURE SEND SHARP.ened SHIFT
+SHIM.mer SHORT SIDE SIR SLACK SLICE SLIDE SMOOTH SNAPPED SPEAK STRAIGHT.ened STRING sug.GES.tion
+SUN.~set sup.PLY SWANK SWIPE SWOOP TANK TECH.ni.cally TEM.per.ate ter.RAIN ~there'll THERE.fore
+~these TIDE TIE TREM.bling TRUE TRU.ly TRY.ing U.ni.~form USE.less VEST.ed VIS.i.tor's VOID WARNED
+WARN.ing WEEK WHEEL WHEEL.ing where.AS WINK with.DRAW ~won't WRIT YOURS
 
 # The witness
-ac.COUNTS ac.CUSED ACT.ing AL.an's BIG BLAMED BREN.da BUILD BUN BURN CHECK.ing CHRIST.mas CLEAN
-CON.sul's COUNTS COURT.ing CRATES be.LIEVED DER.ek DIE.sel DIM DRAINS DRIVE DUCK ex.CUSE FAC.ing
-FEAR FILLED FIR.ma.ment FLOW FORK.~lift FORK.~lift's FORKS FUR.tive.ly GIVE GRIEF HANGS ~him ILL JAG
-JAM JAN.ice JAR LICKED LIFT LO MAG.da MAU.reen MEAN MIND MIR.rors mis.TAK.en MOST.ly MOTH.ers' NAN
-NIGHTS NOTH.ing's OF.fered O.ver.~time PAL.let PET PHIL PLUG RAN re.FUSED RHYME ROLL SCA.pa SING.ing
-SLIM SON SOUL SOUND STEAM SWEAR TALE TALK TAR.iq TEARS THUMB TOI.let TON TOP TOW TRAINED TRI.fle
+ac.COUNTS ac.CUSED AL.an's be.LIEVED BIG BLAMED BREN.da BUILD BUN BURN CHECK.ing CLEAN CON.sul's
+COUNTS COURT.ing CRATES DER.ek DIE.sel DIM DRAINS DRIVE DUCK ELD.est ex.CUSE FAC.ing FEAR FILLED
+FIR.ma.ment FLOW FORK.~lift FORK.~lift's FORKS GIVE GRIEF HANG.ing HANGS ~him ILL JAG JAM JAN.ice
+JAR LICKED LIFT LO MAG.da MAU.reen MEAN MIND MIR.rors mis.TAK.en MOST.ly MOTH.ers' NAN NIGHTS
+NOTH.ing's OF.fered O.ver.~time PAL.let PET PHIL PLUG RAN re.FUSED RHYME ROLL SCA.pa SEAT SING.ing
+SLIM SOUL SOUND STEAM SWEAR TALE TALK TAR.iq TEARS THUMB TOI.let TON TOP TOW TRAINED TRI.fle
 TROD.den TRUCK TRUTH ~un.der.NEATH UN.ion UP.~side ~us VIC.ar WAV.y ~we've ~who's WING WIN.ston
 WIT.ness WORK WORSE WOULD.n't YEARS YOG.urt
-ELD.est HANG.ing SEAT
 
 # Subplots
 ad.DRESSED AN.swer ARC.tic a.SIDE ASKS ATE at.TEND.ing BANKS be.GAN be.LOW BIS.cuit BLAZED BREAKS
@@ -193,22 +188,21 @@ DAY.~light de.FENSE DRESS EARTH EAST EAST.ern EM.per.or es.PE.cial.ly ex.CEPT ex
 ex.PE.ri.ence FAIL FIXED FOLDS FUR.nace GROW HANG HEAT HE.li.os ~here.IN KEEP.er LATE LEASED LENDS
 LIE LIED LORD LOVE.li.est MET MIL.lion MIN.ster NAMED NEC.ta.~rines NOD.ded NOON NO.tic.ing
 ob.SERVED ob.STRUC.tion ~oc.cu.PA.tion of.FEND.er ~out.~right OWNED POST.~code POST.ed POURED
-PREM.is.es PULL RA RIP.en.ing SHIM.mered SILK SITS SOL SOLE SPEEDS STANDS STOP STO.ry STRAN.ger's
+PREM.is.es PULL RA RIP.en.ing SHIM.mered SILK SOL SOLE SPEEDS STANDS STOP STO.ry STRAN.ger's
 SUM.moned SYD.ney TAUGHT TEN.der.ness TRAD.er TUES.day un.WISE VAUX.hall WHETH.er WINDS WIN.ter's
 
 # Dawn
 AGE AN.y.~thing ap.PEARS ap.PEN.dix AR.gued a.SLEEP as.SORT.ed BANGED BATS be.HAVED BLACK.~bird's
-BLANK BREAD C CHAIR CHARG.ing CHECK CHIEF CIR.cus CLEAR CLERK CLOWN COL.ored con.DUCTS CON.tract
-de.FACE dis.PROVED DOUGH e.LEC.tric EMP.ty ES.cort ex.EMPT ex.EMPTS ex.HIB.it F FADE FEES FIND.er
-FIX.ture FLAGS FOLD.ed GAIN GRADE GREAT GRIME GUEST HARM.less HERE'S HID.den I.tem KEEP.er's LAMP
-LATE.ly LEAK LESS.er LIGHT.ing LIST.ed LOCK MAN'S MOTH NECK NEEDS OR.der.ly PAGE PAR.ent PASS.es
-PROP.er.ty RA.di.~a.tor re.MAIN re.MOVED re.TAINED ROOST.ing SAVED SEC.tion SITE SIZE SPRING
-START.ed TAG TENT ~they'd THICK THIN TIMES ~ump.~teen un.TIL VAN.dal.~ized VOL.umes WANT
-SER.vice TERMS
+BLANK BREAD C CHAIR CHARG.ing CHECK CHIEF CIR.cus CLEAR CLERK CLOWN COL.ored con.DUCTS de.FACE
+dis.PROVED DOUGH e.LEC.tric EMP.ty ES.cort ex.EMPT ex.EMPTS ex.HIB.it F FADE FEES FIND.er FIX.ture
+FLAGS FOLD.ed GAIN GRADE GREAT GRIME GUEST HARM.less HERE'S HID.den I.tem KEEP.er's LAMP LATE.ly
+LEAK LESS.er LIGHT.ing LIST.ed LOCK MAN'S MOTH NECK NEEDS OR.der.ly PAGE PAR.ent PASS.es PROP.er.ty
+RA.di.~a.tor re.MAIN re.MOVED re.TAINED ROOST.ing SAVED SEC.tion SER.vice SITE SIZE SPRING START.ed
+TAG TENT TERMS ~they'd THICK THIN TIMES ~ump.~teen un.TIL VAN.dal.~ized VOL.umes WANT
 
 # Loose ends
-an.TIP.o.~des at.TEND.ance BAD.ly BEAR.ing BLOWS BOUGHT CARDS CLAIMED con.VEY EGG
-FEATH.er GLAD ~half.~way JOY LEAST LOVED NAM.ing NEAR.ly OR.bit PIT.y PLEAD PLEAD.ed POUND PROP
-READS REST RHYMES SAT.el.~lites SEEMS se.VILLE SHONE SLEIGH SOLD SQUARE TEACH THEE TIPPED TOWED
-WANT.ed ~we'll WOR.ship WOUND
-HEAD.ing
+an.TIP.o.~des at.TEND.ance BAD.ly BEAR.ing BLOWS BOUGHT CARDS CLAIMED con.VEY EGG FEATH.er GLAD
+~half.~way HEAD.ing JOY LEAST LOVED NAM.ing NEAR.ly OR.bit PIT.y PLEAD PLEAD.ed POUND PROP REST
+RHYMES SAT.el.~lites SEEMS se.VILLE SHONE SLEIGH SOLD SQUARE TEACH THEE TIPPED TOWED WANT.ed ~we'll
+WOR.ship WOUND
+~en.gi.NEER'S
