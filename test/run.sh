@@ -15,3 +15,11 @@ test "$(grep -c '^=== Dawn' first)" = 2
 { head -c 20000000 /dev/zero | tr '\0' x; printf '\n\377\376\n'; cat answers; } |
   "$PROGRAM" --seed 14 | grep -v '^Type 1 to 4' > noisy
 grep -v '^Type 1 to 4' first | cmp - noisy
+
+# The kept file is the printed case, and the figures in its account add up.
+"$PROGRAM" --seed 14 --keep case.txt < answers > /dev/null
+sed '1,/tear here/d' first | sed 1d | cmp - case.txt
+sed '1,/^=== Account/d' case.txt | awk -F '£' '
+  /^Total/ { total = $2; next }
+  { sum += $2 }
+  END { exit !(total > 0 && sum == total) }'
