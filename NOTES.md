@@ -18,3 +18,23 @@
 7. The case that I keep has every notice, word for word.
 
 ## Other rules
+- Two offenses are cited at ten o'clock. Until 4 a.m. each answer costs one more, unless it's an
+  apology that he accepts. The clamping order and the subplot each add their own. A price is from
+  £13 to £69, by the seed.
+- An apology strikes off the latest offense that stands, unless he accepted one the hour before.
+- The itemized fine, at 4 a.m., is final. Later answers are "seen, and not cited".
+- An excuse is quoted two hours later if the night lasts, and always at dawn. The forklift driver
+  takes up the first excuse, and the summons quotes the latest.
+- The excuse and the apology on offer change every hour. Each spread reaches farther than the last.
+- The colors are green, red, blue, pink, gold, white and mauve. Purple and violet count as mauve,
+  and yellow as gold. The aurora can't change to the color that it is.
+- Spreading raises his register fastest, then changing color, then appealing or apologizing.
+- The subplot ends one way if the answer in its last hour is an appeal or an apology, and another
+  way otherwise.
+- The aurora is always allowed to stay. The regulation suits its most frequent move, and a tie goes
+  to the later one.
+- A line that he doesn't understand gets a hint, and doesn't use up the hour.
+- Quitting, or the end of the input, adjourns the case, which is still printed or saved.
+- `--keep` never overwrites: a file that exists is refused before the night begins. If saving fails
+  at the end, the case is printed. Both exit with 1, as lost input or output does. A bad option
+  exits with 2.
