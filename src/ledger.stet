@@ -32,11 +32,26 @@ pub fn Ledger.cite(edit self, hour: Hour, offense: Str, price: Price) -> Citatio
   citation
 }
 
+// Says that the citation at `at` was the latest one standing, that it's now `struck`, which differs
+// only in being struck off, and that each of the others is as it was.
+pub spec fn is_pardon(earlier: [Citation], later: [Citation], at: Int, struck: Citation) -> Bool {
+  0 <= at < earlier.size <= later.size
+    and not earlier[at].is_struck
+    and (every other in at + 1..earlier.size { earlier[other].is_struck })
+    and struck == Citation { ..earlier[at], is_struck: true }
+    and later[at] == struck
+    and every other in 0..earlier.size { other == at or later[other] == earlier[other] }
+}
+
 // Strikes off the latest offense that still stands, and returns it. It stays on the record.
 pub fn Ledger.strike_latest(edit self) -> Citation? {
   claim (result is none) == (old @citations).all(citation => citation.is_struck)
   claim @fine == old @fine - (result?.price else 0)
   claim @citations.size == (old @citations).size
+  claim if result is none { @citations == old @citations }
+  claim if result is some(struck) {
+    any at in 0..@citations.size { is_pardon(old @citations, @citations, at, struck) }
+  }
 
   at = try @citations.find_last_where(citation => not citation.is_struck)
   @citations[at].is_struck = true

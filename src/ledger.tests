@@ -11,3 +11,12 @@ test "offenses are struck off latest first, and only once" {
   expect ledger.fine == 0
   expect ledger.citations.size == 2
 }
+
+test "of two citations that read alike, only the later is struck off" {
+  var ledger = Ledger()
+  standing = ledger.cite(1, "glowing", 25)
+  _ = ledger.cite(1, "glowing", 25)
+  struck = Citation { ..standing, is_struck: true }
+  expect ledger.strike_latest() == struck
+  expect ledger.citations == [standing, struck]
+}
