@@ -34,10 +34,28 @@ pub type Case {
 }
   claim @turns.size <= answer_count
   claim 2 * @turns.size <= @glow <= 4 * @turns.size
+  claim plot.is_running_order(@plot.papers)
 
-fn draw_price(edit rng: random.Rng) -> Price { tariff[rng.below(tariff.size)] }
+fn draw_price(edit rng: random.Rng) -> Price {
+  claim tariff.has(result)
+
+  tariff[rng.below(tariff.size)]
+}
+
+// Says that a citation stands, is for this offense at this hour, and has a price from the tariff.
+spec fn is_charge(citation: Citation, hour: Int, offense: Str) -> Bool {
+  not citation.is_struck
+    and citation.hour == hour
+    and citation.offense == offense
+    and tariff.has(citation.price)
+}
 
 pub fn Case.new(take rng: random.Rng) -> Case {
+  // The case opens with two offenses.
+  claim result.turns.is_empty() and result.ledger.citations.size == 2
+  claim is_charge(result.ledger.citations[0], 0, plot.first_offense)
+  claim is_charge(result.ledger.citations[1], 0, result.plot.defect.offense)
+
   drawn = plot.draw(edit rng)
   var opened = Ledger()
   _ = opened.cite(0, plot.first_offense, draw_price(edit rng))
@@ -138,12 +156,67 @@ fn further_offense(drawn: Plot, paper: Paper) -> Text? {
   }
 }
 
+spec fn listed(citation: Citation?) -> [Citation] {
+  if citation is some(one) { [one] } else { [] }
+}
+
+// Says that the citations went from `earlier` to `later` by just what the turn reports.
+spec fn is_entered(turn: Turn, earlier: [Citation], later: [Citation]) -> Bool {
+  match turn.response {
+    :cited(citation) => later == earlier + [citation] + listed(turn.further)
+    :struck(citation) => later.size >= earlier.size
+      and later[earlier.size..] == listed(turn.further)
+      and any at in 0..earlier.size { ledger.is_pardon(earlier, later, at, citation) }
+    :overlooked => later == earlier and turn.further is none
+  }
+}
+
+spec fn cost(turn: Turn) -> Int {
+  for_answer: Int = match turn.response {
+    :cited(citation) => citation.price
+    :struck(citation) => -citation.price
+    :overlooked => 0
+  }
+
+  for_answer + (turn.further?.price else 0)
+}
+
 pub fn Case.answer(edit self, answer: Answer) {
   require not @is_closed()
 
   // The answer goes on the record, and nothing before it is forgotten.
   claim @turns.size == (old @turns).size + 1
   claim @turns[..@turns.size - 1] == old @turns and @turns[@turns.size - 1].answer == answer
+
+  // Up to the sixth answer, each is cited for its own offense, unless it's an apology and he didn't
+  // accept one the hour before. Later ones are overlooked.
+  claim {
+    now = @turns.size
+    has_just_pardoned = now > 1 and @turns[now - 2].response is :struck(_)
+    is_accepted = answer is :apologize(_) and not has_just_pardoned
+    match @turns[now - 1].response {
+      :cited(citation) =>
+        now <= 6 and not is_accepted and is_charge(citation, now, answer.offense())
+      :struck(_) => now <= 6 and is_accepted
+      :overlooked => now > 6
+    }
+  }
+
+  // The clamping order and the subplot each add their own offense, and no other paper does.
+  claim {
+    now = @turns.size
+    further = @turns[now - 1].further
+    match @plot.papers[now] {
+      :clamping => further is some(citation) and is_charge(citation, now, @plot.attempt.offense)
+      :complication => further is some(citation) and is_charge(citation, now, @plot.subplot.offense)
+      else => further is none
+    }
+  }
+
+  // Those are the only changes to the ledger, and the fine moves by their prices.
+  claim is_entered(@turns[@turns.size - 1], (old @ledger).citations, @ledger.citations)
+  claim @ledger.fine == (old @ledger).fine + cost(@turns[@turns.size - 1])
+  claim @plot == old @plot
 
   // Once the fine has been served, it's final.
   claim if (old @turns).size >= fine_hour { identical(@ledger, old @ledger) }

@@ -83,7 +83,19 @@ fn pick<T: Copy>(edit rng: random.Rng, items: [T]) -> T {
   rng.choice(items) else panic("there's always something to pick")
 }
 
+// Every paper has an hour of its own, the subplot begins before it ends, and the night ends with
+// the fine, the Sun and the rule book.
+pub spec fn is_running_order(papers: [Paper]) -> Bool {
+  papers is [:announcement, :warning, _, _, _, _, :fine, :summons, :search]
+    and (every paper: Paper { papers.has(paper) })
+    and every hour in 0..papers.size {
+      if papers[hour] == :resolution { papers[..hour].has(:complication) }
+    }
+}
+
 fn running_order(edit rng: random.Rng) -> List<Paper> {
+  claim is_running_order(result)
+
   var middle: List<Paper> = [:complication, :resolution]
   middle.insert(rng.below(3), :clamping)
   middle.insert(rng.below(4), :witness)
@@ -91,10 +103,8 @@ fn running_order(edit rng: random.Rng) -> List<Paper> {
 }
 
 pub fn draw(edit rng: random.Rng) -> Plot {
-  // Every paper has an hour of its own, and the night ends with the Sun and the rule book.
   claim result.papers.size == answer_count + 1
-  claim every paper: Paper { result.papers.has(paper) }
-  claim result.papers[6] == :fine and result.papers[7] == :summons and result.papers[8] == :search
+  claim is_running_order(result.papers)
 
   var places = List<Place>()
   for reach in 1..=answer_count {
