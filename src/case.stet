@@ -36,6 +36,27 @@ pub type Case {
   claim 2 * @turns.size <= @glow <= 4 * @turns.size
   claim plot.is_running_order(@plot.papers)
 
+  // No run of apologies gets the aurora off its first offense, or leaves him nothing to strike off.
+  claim @ledger.citations.size >= 2 and not @ledger.citations[0].is_struck
+  claim if @turns.size < fine_hour and @ledger.citations[@ledger.citations.size - 1].is_struck {
+    @turns.last()?.response is some(:struck(_))
+  }
+
+  // So the fine is always one that the tests have heard him say.
+  claim @ledger.citations.size <= most_citations(@plot.papers, @turns.size) <= 10
+  claim 13 <= @ledger.fine <= 690
+
+spec fn most_citations(papers: [Paper], hour: Int) -> Int {
+  2
+    + min(hour, 6)
+    + times_served(papers, hour, :clamping)
+    + times_served(papers, hour, :complication)
+}
+
+spec fn times_served(papers: [Paper], hour: Int, paper: Paper) -> Int {
+  if papers.find(paper) is some(at) and at <= hour { 1 } else { 0 }
+}
+
 fn draw_price(edit rng: random.Rng) -> Price {
   claim tariff.has(result)
 
@@ -223,6 +244,7 @@ pub fn Case.answer(edit self, answer: Answer) {
 
   // He never calms down.
   claim @register().rank >= (old self).register().rank
+  claim never panics
 
   hour: Hour = @hour() + 1
   var turn = Turn { answer, response: :overlooked, further: none }
