@@ -28,6 +28,10 @@ fn can_take_beat(syllables: [Stress], at: Size, foot: Foot) -> Bool {
 }
 
 fn scans_from(syllables: [Stress], meter: Meter, lead: Lead) -> Bool {
+  require meter.foot.min_lead <= lead <= meter.foot.max_lead
+
+  claim result == keeps_time(syllables, meter.beats, meter.foot.stride, lead)
+
   stride = meter.foot.stride
   last_beat = lead + (meter.beats - 1) * stride
   ends_on_beat = syllables.size == last_beat + 1
@@ -64,6 +68,19 @@ pub fn scans(syllables: [Stress], meter: Meter) -> Bool {
     }
   }
 
+  // The line lands on a syllable that can be stressed, so its beats are never all weak.
+  claim if result {
+    match meter.foot {
+      :trochee => lands_at(syllables, 2 * meter.beats - 2)
+      :iamb => lands_at(syllables, 2 * meter.beats - 1)
+      :anapest =>
+        lands_at(syllables, 3 * meter.beats - 2) or lands_at(syllables, 3 * meter.beats - 1)
+    }
+  }
+
+  // It passes just the lines that keep time.
+  claim result == is_in_meter(syllables, meter.foot, meter.beats)
+
   scans_from(syllables, meter, meter.foot.min_lead)
     or scans_from(syllables, meter, meter.foot.max_lead)
 }
@@ -72,4 +89,34 @@ spec fn is_strong_only_at(syllables: [Stress], stride: Stride, offset: Int) -> B
   every at in 0..syllables.size {
     if syllables[at] == :strong { at % stride == offset }
   }
+}
+
+// What scanning means. It shares nothing with the code above, not even the table of feet.
+pub spec fn is_in_meter(syllables: [Stress], foot: Foot, beats: Int) -> Bool {
+  match foot {
+    :trochee => keeps_time(syllables, beats, 2, 0)
+    :iamb => keeps_time(syllables, beats, 2, 1)
+    :anapest => keeps_time(syllables, beats, 3, 1) or keeps_time(syllables, beats, 3, 2)
+  }
+}
+
+// The beats are `stride` syllables apart, and the first is at `offset`. A weak syllable has one
+// only in two-syllable feet, where neither of its neighbors is stressed.
+spec fn keeps_time(syllables: [Stress], beats: Int, stride: Stride, offset: Int) -> Bool {
+  lands_at(syllables, offset + (beats - 1) * stride)
+    and is_strong_only_at(syllables, stride, offset)
+    and every at in 0..syllables.size {
+      if at % stride == offset and syllables[at] == :weak {
+        stride == 2 and is_quiet(syllables, at - 1) and is_quiet(syllables, at + 1)
+      }
+    }
+}
+
+// Says that the syllable at `last` isn't weak, and that it ends the line but for one that is.
+spec fn lands_at(syllables: [Stress], last: Int) -> Bool {
+  0 <= last < syllables.size and syllables[last] != :weak and syllables[last + 1..] is [] | [:weak]
+}
+
+spec fn is_quiet(syllables: [Stress], at: Int) -> Bool {
+  at < 0 or at >= syllables.size or syllables[at] is :weak | :free
 }

@@ -35,3 +35,16 @@ test "anapests start with one or two slack syllables" {
 }
 
 test "silence doesn't scan" (meter: Meter) { expect not scans([], meter) }
+
+test "a line doesn't scan if all its beats fall on weak syllables" {
+  meter = Meter { foot: each(Foot.all), beats: each(2..=8) }
+  slack = each(Stress.all)
+  for size in 0..=26 {
+    line = List.filled_by(size, at => {
+      may_be_beat = meter.foot.min_lead <= at % meter.foot.stride <= meter.foot.max_lead
+      if may_be_beat { Stress.weak } else { slack }
+    })
+
+    expect not scans(line, meter)
+  }
+}
