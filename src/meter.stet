@@ -19,11 +19,12 @@ fn is_stressed(syllables: [Stress], at: Int) -> Bool {
 }
 
 // A reader will lift a weak syllable onto the beat, as in "rePORT to THE maCHINE", but not beside a
-// stressed one, and not at a gallop.
+// stressed one, not at a gallop, and not three times running, by when the beat is lost.
 fn can_take_beat(syllables: [Stress], at: Size, foot: Foot) -> Bool {
   require at < syllables.size
 
   if syllables[at] != :weak { return true }
+  if at >= 4 and syllables[at - 2] == :weak and syllables[at - 4] == :weak { return false }
   foot != :anapest and not is_stressed(syllables, at - 1) and not is_stressed(syllables, at + 1)
 }
 
@@ -101,13 +102,17 @@ pub spec fn is_in_meter(syllables: [Stress], foot: Foot, beats: Int) -> Bool {
 }
 
 // The beats are `stride` syllables apart, and the first is at `offset`. A weak syllable has one
-// only in two-syllable feet, where neither of its neighbors is stressed.
+// only in two-syllable feet, where neither of its neighbors is stressed, and where the last two
+// beats weren't both weak.
 spec fn keeps_time(syllables: [Stress], beats: Int, stride: Stride, offset: Int) -> Bool {
   lands_at(syllables, offset + (beats - 1) * stride)
     and is_strong_only_at(syllables, stride, offset)
     and every at in 0..syllables.size {
       if at % stride == offset and syllables[at] == :weak {
-        stride == 2 and is_quiet(syllables, at - 1) and is_quiet(syllables, at + 1)
+        stride == 2
+          and is_quiet(syllables, at - 1)
+          and is_quiet(syllables, at + 1)
+          and (at < 4 or syllables[at - 2] != :weak or syllables[at - 4] != :weak)
       }
     }
 }

@@ -23,6 +23,12 @@ test "a weak syllable takes a beat only between unstressed ones" {
   expect not reads("the owner of the and to Heaven", :anapest, 3)
 }
 
+test "weak syllables take two beats running, but not three" {
+  expect reads("In my experience, it's from the dad.", :iamb, 5)
+  expect not reads("the customer of the and of the green", :iamb, 5)
+  expect not reads("of the of the of the of the machine", :iamb, 5)
+}
+
 test "a line may trail off by one weak syllable, but can't land on one" {
   expect reads("report to Heaven", :iamb, 2)
   expect not reads("report to Row Green", :iamb, 2)
