@@ -56,8 +56,20 @@ pub fn words(line: Str) -> List<Text> {
   line.split_in(silent).filter(word => not word.is_empty()).map(word => word.lower_ascii())
 }
 
+pub spec fn is_known(spoken: [Text]) -> Bool {
+  every word in spoken { stresses_by_word.has(word) }
+}
+
+pub spec fn pronounced(spoken: [Text]) -> [Stress] {
+  spoken.flat_map(word => stresses_by_word.get(word) else [])
+}
+
 // Returns the stress of each syllable, or none if the line has an unknown word.
 pub fn stresses(line: Str) -> List<Stress>? {
+  // No word is skipped, or guessed at.
+  claim (result is not none) == is_known(words(line))
+  claim if result is some(heard) { heard == pronounced(words(line)) }
+
   var syllables = List<Stress>()
   for word in words(line) { syllables.extend(try stresses_by_word.get(word)) }
   syllables
@@ -68,8 +80,24 @@ fn ending(line: Str) -> Ending? {
   endings_by_word.get(try spoken.last())
 }
 
-// Says whether two lines end in a full rhyme. A word doesn't rhyme with itself.
+// Two runs of words rhyme if their last words sound alike from the stressed vowel on, and differ
+// just before it.
+pub spec fn is_rhyme(spoken: [Text], other: [Text]) -> Bool {
+  word = spoken.last() else return false
+  other_word = other.last() else return false
+  first = endings_by_word.get(word) else return false
+  second = endings_by_word.get(other_word) else return false
+  first.family == second.family and first.onset != second.onset
+}
+
+// Says whether two lines end in a full rhyme.
 pub fn rhymes(line: Str, other: Str) -> Bool {
+  claim result == is_rhyme(words(line), words(other))
+
+  // He never gets away with ending on the same word twice, and the lines' order doesn't matter.
+  claim if result { words(line).last() != words(other).last() }
+  claim result == is_rhyme(words(other), words(line))
+
   first = ending(line) else return false
   second = ending(other) else return false
   first.family == second.family and first.onset != second.onset

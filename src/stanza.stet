@@ -41,6 +41,23 @@ fn is_verse(form: Form, lines: [Text]) -> Bool {
 pub type Stanza { pub readonly form: Form, pub readonly lines: List<Text> }
   claim is_verse(@form, @lines)
 
+  // Each line keeps its form's meter, and any two lines that share a letter rhyme.
+  claim @lines.size == @form.scheme.size
+  claim every at, line in @lines { is_metrical(@form, at, lexicon.words(line)) }
+  claim every later in 0..@lines.size {
+    every at in 0..later {
+      if @form.scheme[at] == @form.scheme[later] {
+        lexicon.is_rhyme(lexicon.words(@lines[at]), lexicon.words(@lines[later]))
+      }
+    }
+  }
+
+spec fn is_metrical(form: Form, at: Int, spoken: [Text]) -> Bool {
+  0 <= at < form.beats.size
+    and lexicon.is_known(spoken)
+    and meter.is_in_meter(lexicon.pronounced(spoken), form.foot, form.beats[at] - '0')
+}
+
 // Returns none unless the lines rhyme and scan.
 pub fn check(form: Form, take lines: List<Text>) -> Stanza? {
   if is_verse(form, lines) { Stanza { form, lines } } else { none }

@@ -23,3 +23,10 @@ test "every form gives each line its beats, and rhymes its last line" {
   expect form.beats.size == form.line_count()
   expect form.scheme.count(form.scheme.last_bytes(1)) >= 2
 }
+
+test "no form leaves a line unrhymed, but for the ballad's first and third" {
+  form = each(Form.all)
+  at = each(0..form.line_count())
+  is_rhymed = form.scheme.bytes.count(letter => letter == form.scheme[at]) >= 2
+  expect is_rhymed == not (form == :ballad and at is 0 | 2)
+}
