@@ -1,4 +1,6 @@
 import ./aurora { Move }
+import ./helpers { Reply, all_offenses, answer_for }
+import ./reader { Notice, couplets, heard_price, heard_sum, read_notice, rows_of }
 
 fn played(seed: Int, moves: [Move]) -> Night {
   var shift = Night(seed)
@@ -58,4 +60,99 @@ fn count_dawns(shift: Night) -> Int {
 test "every sequence of moves reaches dawn" {
   set_time_limit(300s)
   expect count_dawns(Night(14)) == 65_536
+}
+
+fn answered(seed: Int, replies: [Reply]) -> Night {
+  var shift = Night(seed)
+  for reply in replies { _ = shift.answer(answer_for(shift.case, reply)) }
+  shift
+}
+
+// Returns each offense that the verse cites or strikes off, with the price that's spoken beside it.
+fn heard_charges(notice: Notice) -> List<(Text, Int)> {
+  paragraphs =
+    notice.parts.filter(part => part.title != "ITEMIZED FINE").flat_map(part => part.paragraphs)
+  offenses = all_offenses()
+  paragraphs.flat_map(paragraph => couplets(paragraph)).filter_map(couplet => {
+    offense = try offenses.first_where(name => couplet.contains(name.lower_ascii()))
+    (copy offense, heard_price(couplet, offense))
+  })
+}
+
+// An entry in the player's own account. One that's been struck off has a price of 0.
+data Entry { time: Text, offense: Text, price: Int }
+
+// Brings the account up to date by ear, and returns the figures that the notice ought to end with.
+fn enter(
+  edit account: List<Entry>,
+  time: Str,
+  notice: Notice,
+  is_pardon: Bool,
+) -> List<(Text, Text)> {
+  var rows = List<(Text, Text)>()
+  for at, (offense, price) in heard_charges(notice) {
+    if is_pardon and at == 0 {
+      edit latest = account.last_where(entry => entry.price > 0) else panic("nothing stands")
+      expect latest.offense == offense and latest.price == price
+      latest.price = 0
+      rows.push(("Struck off: {offense}", "-£{price}"))
+    } else {
+      account.push(Entry { time, offense, price })
+      rows.push(("Cited: {offense}", "£{price}"))
+    }
+  }
+
+  rows + [("Fine to date", "£{account.sum(entry => entry.price)}")]
+}
+
+fn expect_itemized(notice: Notice, account: [Entry]) {
+  fine = notice.parts.first_where(part => part.title == "ITEMIZED FINE") else panic("no fine")
+  items = couplets(fine.paragraphs[1])
+  expect items.size == account.size
+  for at, entry in account { expect heard_price(items[at], entry.offense) == entry.price }
+
+  expect heard_sum(fine.paragraphs[2][0]) == account.sum(entry => entry.price)
+}
+
+// Keeps an account from the verse alone, and compares every printed figure with it.
+fn audit(seed: Int, replies: [Reply]) {
+  shift = answered(seed, replies)
+  var account = List<Entry>(), is_pardon = false
+  for hour, text in shift.served {
+    notice = read_notice(text)
+    is_pardon = 1 <= hour <= 6 and replies[hour - 1] == :apologize and not is_pardon
+    var rows = enter(edit account, text.lines()[0].trim_chars(ascii_set("= ")), notice, is_pardon)
+    if hour == 6 { expect_itemized(notice, account) }
+    if hour > 6 {
+      expect rows.size == 1
+      rows.insert(0, ("Seen, and not cited: {shift.case.turns[hour - 1].answer.offense()}", "nil"))
+    }
+
+    expect notice.rows == rows
+  }
+
+  back_page = account.map(entry => {
+    amount = if entry.price == 0 { "struck off" } else { "£{entry.price}" }
+    (entry.time.pad_end(10) + entry.offense, amount)
+  })
+
+  expect rows_of(shift.case_file().cut_text("=== Account").1 else panic("there's no account"))
+    == back_page + [("Total", "£{account.sum(entry => entry.price)}")]
+}
+
+test "every figure agrees with an account kept by ear" (seed: Int, replies: [Reply; 8]) {
+  audit(seed, replies)
+}
+
+test "the figures agree however the apologies fall" {
+  hours = each(0..64)
+  audit(hours, List.filled_by(8, at => if ((hours >> at) & 1) == 1 {
+    Reply.apologize
+  } else {
+    :spread
+  }))
+}
+
+test "the figures agree whenever the case is adjourned" {
+  audit(14, List.filled(each(0..8), Reply.apologize))
 }

@@ -1,5 +1,6 @@
 import random
 import ./aurora { Move }
+import ./reader { heard_sum }
 
 fn text_of(sections: [Section]) -> Text {
   stanzas = sections.flat_map(section => section.paragraphs.flat_map(paragraph => paragraph))
@@ -90,23 +91,6 @@ test "the subplot ends one way for a meek aurora and another for a bold one" (se
   subplot = played.plot.subplot
   expect mentions(titled(meek, subplot.first_title), subplot.offense)
   expect text_of(titled(meek, subplot.second_title)) != text_of(titled(bold, subplot.second_title))
-}
-
-// Reads the sum that a line names, as a listener would. It shares nothing with src/money.stet.
-fn heard_sum(line: Str) -> Int {
-  small = """
-    one two three four five six seven eight nine ten eleven twelve thirteen fourteen fifteen sixteen
-    seventeen eighteen nineteen
-    """
-  round = "twenty thirty forty fifty sixty seventy eighty ninety"
-  var sum = 0
-  for word in line.lower_ascii().split_in(ascii_set(" -,.:!?()\"")) {
-    if small.words().list().find(word) is some(at) { sum += at + 1 }
-    if round.words().list().find(word) is some(at) { sum += 10 * (at + 2) }
-    if word == "hundred" { sum *= 100 }
-  }
-
-  sum
 }
 
 test "the fine, read aloud, adds up from what the verse has cited" (seed: Int, moves: [Move; 6]) {

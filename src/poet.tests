@@ -1,7 +1,10 @@
 import ./aurora { Apology, Color, Excuse, Move, Place }
 import ./case
 import ./facts as phrased
+import ./helpers { all_offenses }
+import ./ledger { Citation }
 import ./money
+import ./reader { heard_price }
 import ./notices
 import ./plot { Attempt, Defect, Subplot }
 
@@ -36,18 +39,6 @@ test "one pattern gives different stanzas for different seeds" {
   }
 
   expect stanzas.size >= 12
-}
-
-fn all_offenses() -> List<Text> {
-  var names: List<Text> = [plot.first_offense]
-  for row in Excuse.all { names.push(row.offense) }
-  for row in Apology.all { names.push(row.offense) }
-  for row in Color.all { names.push(row.offense) }
-  for row in Place.all { names.push(row.offense) }
-  for row in Defect.all { names.push(row.offense) }
-  for row in Attempt.all { names.push(row.offense) }
-  for row in Subplot.all { names.push(row.offense) }
-  names
 }
 
 // Returns everything that a case could put in a blank.
@@ -87,6 +78,25 @@ test "every pattern rhymes and scans, whatever the facts of the case" {
   }
 
   expect failures == []
+}
+
+test "every pattern that cites, strikes off or itemizes an offense says its price" {
+  passage = each(
+    "cite.first",
+    "cite.plain",
+    "cite.stirred",
+    "cite.rapt",
+    "strike",
+    "fine.dry",
+    "fine.grand",
+  )
+  cited = Citation { hour: 0, offense: "being over seven feet", price: each(case.tariff) }
+  var poet = Poet(random.new(cited.price))
+  for pattern in book.patterns {
+    if not pattern.passages.has(passage) { continue }
+    couplet = poet.draft(pattern, phrased.citation(cited)) else panic("every pattern scans")
+    expect heard_price(couplet.lines.join(" "), cited.offense) == cited.price
+  }
 }
 
 // The search would quietly pass over an alternative that limps or has no rhyme.

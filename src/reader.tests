@@ -1,0 +1,66 @@
+// Reads a printed notice back, as a player would, from its text alone.
+
+// A line that was turned over is whole again.
+pub data Part { title: Text, paragraphs: List<List<Text>> }
+
+// A row of figures is its label and its amount.
+pub data Notice { parts: List<Part>, rows: List<(Text, Text)> }
+
+pub fn rows_of(text: Str) -> List<(Text, Text)> {
+  text.lines().filter_map(line => {
+    (label, dotted) = line.cut_text(" ...")
+    ("{label}", "{(try dotted).trim_chars(ascii_set(". "))}")
+  })
+}
+
+pub fn read_notice(text: Str) -> Notice {
+  blocks = text.split_text("\n\n")
+  var parts = List<Part>()
+  for block in blocks[1..blocks.size - 1] {
+    var lines = List<Text>()
+    for row in block.replace("\n          ", " ").lines() {
+      if row.starts_with(" ") {
+        lines.push(row.trim())
+      } else {
+        parts.push(Part { title: row, paragraphs: [] })
+      }
+    }
+
+    parts[parts.size - 1].paragraphs.push(lines)
+  }
+
+  Notice { parts, rows: rows_of(text) }
+}
+
+pub fn couplets(paragraph: [Text]) -> List<Text> {
+  paragraph.chunks(2).map(pair => pair.join(" ").lower_ascii())
+}
+
+// Reads the sum that a line names, as a listener would. It shares nothing with src/money.stet.
+pub fn heard_sum(line: Str) -> Int {
+  small = """
+    one two three four five six seven eight nine ten eleven twelve thirteen fourteen fifteen sixteen
+    seventeen eighteen nineteen
+    """
+  round = "twenty thirty forty fifty sixty seventy eighty ninety"
+  var sum = 0
+  for word in line.lower_ascii().split_in(ascii_set(" -,.:!?()\"")) {
+    if small.words().list().find(word) is some(at) { sum += at + 1 }
+    if round.words().list().find(word) is some(at) { sum += 10 * (at + 2) }
+    if word == "hundred" { sum *= 100 }
+  }
+
+  sum
+}
+
+// The only numbers in his citations that aren't money.
+const asides = ["from one to ninety-four", "thirty further", "ninety further", "that one for free"]
+
+// Returns what a couplet charges for an offense, which it has to name.
+pub fn heard_price(couplet: Str, offense: Str) -> Int {
+  var rest = couplet.lower_ascii()
+  expect rest.contains(offense.lower_ascii())
+  rest = rest.replace(offense.lower_ascii(), "")
+  for aside in asides { rest = rest.replace(aside, "") }
+  heard_sum(rest)
+}
