@@ -133,7 +133,9 @@ pub fn Case.excuses(self) -> List<Excuse> {
 }
 
 pub fn Case.register(self) -> Register {
-  // However meek the aurora has been, he's in raptures by the time that he summons the Sun.
+  // He starts out plain, and however meek the aurora has been, he's in raptures by the time that he
+  // summons the Sun.
+  claim if @turns.size <= 1 { result == :plain }
   claim if @turns.size > fine_hour { result == :rapt }
 
   if @glow < 6 { :plain } else if @glow < 14 { :stirred } else { :rapt }
@@ -242,8 +244,9 @@ pub fn Case.answer(edit self, answer: Answer) {
   // Once the fine has been served, it's final.
   claim if (old @turns).size >= fine_hour { identical(@ledger, old @ledger) }
 
-  // He never calms down.
-  claim @register().rank >= (old self).register().rank
+  // He never calms down, and never skips a register.
+  claim 0 <= @register().rank - (old self).register().rank <= 1
+
   claim never panics
 
   hour: Hour = @hour() + 1

@@ -1,12 +1,13 @@
 import ./aurora { Apology, Color, Excuse, Move, Place }
-import ./case
+import ./case { Case, Register }
 import ./facts as phrased
-import ./helpers { all_offenses }
+import ./helpers { Reply, all_offenses, answer_for }
 import ./ledger { Citation }
 import ./money
 import ./reader { heard_price }
 import ./notices
 import ./plot { Attempt, Defect, Subplot }
+import ./page
 
 fn draft_lines(source: Str, facts: [Fact], seed: Int) -> List<Text>? {
   var poet = Poet(random.new(seed))
@@ -122,7 +123,7 @@ test "every pattern in the book turns up in some night" {
   var seen = Set<Int>()
   for seed in 0..1500 {
     var rng = random.stream(seed, 2), poet = Poet(random.stream(seed, 1))
-    var played = case.Case(random.stream(seed, 0))
+    var played = Case(random.stream(seed, 0))
     favorite = Move.all[seed % 4]
     _ = notices.write(edit poet, played)
     while not played.is_closed() {
@@ -136,4 +137,107 @@ test "every pattern in the book turns up in some night" {
   for at, pattern in book.patterns {
     expect (pattern.lines[0][0], seen.has(at)) == (pattern.lines[0][0], true)
   }
+}
+
+fn positions_where(is_wanted: fn(Pattern) -> Bool) -> List<Int> {
+  List.filled_by(book.patterns.size, at => at).filter(at => is_wanted(book.patterns[at]))
+}
+
+const shared_patterns: List<Int> = positions_where(pattern => pattern.passages.size > 1)
+
+// Writes the hour's notice, and returns the passage of each stanza. The poet is denied the patterns
+// that passages share, so each one that he uses shows what he was asked for.
+fn passages_asked(played: Case) -> List<Text> {
+  var poet = Poet { rng: random.new(0), spent: Set.of(shared_patterns) }
+  _ = notices.write(edit poet, played)
+  poet.spent.keys()[shared_patterns.size..].map(at => copy book.patterns[at].passages[0])
+}
+
+fn register_of(passage: Str) -> Register? { Register.from_name(try passage.cut_last('.').1) }
+
+// `registers` has one for each hour, from ten o'clock.
+fn expect_registers(seed: Int, replies: [Reply], registers: [Register]) {
+  var played = Case(random.new(seed))
+  for hour, register in registers {
+    if hour > 0 { played.answer(answer_for(played, replies[hour - 1])) }
+
+    // The first offense has a passage of its own.
+    cited = played.ledger.citations[1..].count(citation => citation.hour == hour)
+    var kinds: List<Text> = List.filled(cited, "cite")
+    if played.paper() is :clamping | :witness { kinds.push(played.paper().name) }
+    if hour < 8 { kinds.push("remark") }
+
+    graded = passages_asked(played).filter(passage => register_of(passage) is not none)
+    expect graded.sorted() == kinds.map(kind => "{kind}.{register.name}").sorted()
+
+    sky = ["glimmering", "streaming", "blazing"][Int(register)]
+    expect page.notice(played, []).contains(", {sky} over ")
+  }
+}
+
+test "each hour's verse is in that hour's register" (seed: Int, replies: [Reply; 8]) {
+  var registers: List<Register> = [:plain], glow = 0
+  for reply in replies {
+    glow += match reply {
+      :appeal | :apologize => 2
+      :color | :named(_) => 3
+      :spread => 4
+    }
+
+    registers.push(if glow >= 14 { :rapt } else if glow >= 6 { :stirred } else { :plain })
+  }
+
+  expect_registers(seed, replies, registers)
+}
+
+test "his verse swells soonest for spreading, and latest for meekness" (seed: Int) {
+  (reply, initials) = each(
+    (Reply.spread, "ppssrrrrr"),
+    (Reply.color, "ppsssrrrr"),
+    (Reply.appeal, "pppssssrr"),
+    (Reply.apologize, "pppssssrr"),
+  )
+  registers = initials.bytes.filter_map(
+    initial => Register.all.first_where(register => register.name[0] == initial)
+  )
+  expect_registers(seed, [reply; 8], registers)
+}
+
+test "a register's patterns are its own, and the meter of his remarks swells with it" {
+  expect shared_patterns.all(
+    at => book.patterns[at].passages.all(name => register_of(name) is none)
+  )
+
+  (passage, form) = each(
+    ("remark.plain", Form.memo),
+    ("remark.stirred", Form.quatrain),
+    ("remark.rapt", Form.gallop),
+  )
+  expect positions_where(pattern => pattern.passages.has(passage) and pattern.form != form) == []
+}
+
+test "the subplot and its coda follow the answer in its last hour" (
+  seed: Int,
+  replies: [Reply; 8],
+) {
+  var played = Case(random.new(seed)), asked = List<Text>(), outcome = ""
+  for reply in replies {
+    played.answer(answer_for(played, reply))
+    asked.append(passages_asked(played))
+    if played.paper() == :resolution {
+      outcome =
+        "{played.plot.subplot.name}.{if reply is :appeal | :apologize { "meek" } else { "bold" }}"
+    }
+  }
+
+  endings = asked.filter(passage => passage.contains(".meek") or passage.contains(".bold"))
+  expect endings == [outcome, "{outcome}.coda"]
+}
+
+test "the regulation in the verse is the one that the case finds" (seed: Int, replies: [Reply; 8]) {
+  var played = Case(random.new(seed))
+  for reply in replies { played.answer(answer_for(played, reply)) }
+  ruling = played.ruling() else panic("the aurora may always stay")
+  found = passages_asked(played).filter(passage => passage.cut('.').0 is "ruling" | "order")
+  expect found == ["ruling.{ruling.name}", "order.{ruling.name}"]
 }
