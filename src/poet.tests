@@ -1,4 +1,4 @@
-import ./aurora { Apology, Color, Excuse, Move, Place }
+import ./aurora { Answer, Apology, Color, Excuse, Move, Place }
 import ./case { Case, Register }
 import ./facts as phrased
 import ./helpers { Reply, all_offenses, answer_for }
@@ -6,7 +6,7 @@ import ./ledger { Citation }
 import ./money
 import ./reader { heard_price }
 import ./notices
-import ./plot { Attempt, Defect, Subplot }
+import ./plot { Attempt, Defect, Ruling, Subplot }
 import ./page
 
 fn draft_lines(source: Str, facts: [Fact], seed: Int) -> List<Text>? {
@@ -240,4 +240,121 @@ test "the regulation in the verse is the one that the case finds" (seed: Int, re
   ruling = played.ruling() else panic("the aurora may always stay")
   found = passages_asked(played).filter(passage => passage.cut('.').0 is "ruling" | "order")
   expect found == ["ruling.{ruling.name}", "order.{ruling.name}"]
+}
+
+// A passage has `own` patterns to itself, and `shared` more that its `rivals` may get to first.
+data Supply { own: Int = 0, shared: Int = 0, rivals: Set<Text> = Set() }
+
+const supplies: Map<Text, Supply> = count_supplies()
+
+fn count_supplies() -> Map<Text, Supply> {
+  var found = Map<Text, Supply>()
+  for pattern in book.patterns {
+    for passage in pattern.passages {
+      edit supply = found.get_or_insert(passage, Supply {})
+      if pattern.passages.size == 1 { supply.own += 1 } else { supply.shared += 1 }
+      supply.rivals.extend(pattern.passages.filter(other => other != passage))
+    }
+  }
+
+  found
+}
+
+// Says whether a passage has a fresh pattern left, whichever ones he picked for the earlier
+// stanzas.
+fn is_in_stock(passage: Str, earlier: [Text]) -> Bool {
+  supply = supplies.get(passage) else return false
+  lost = if supply.shared == 0 {
+    0
+  } else {
+    min(supply.shared, earlier.count(other => supply.rivals.has(other)))
+  }
+
+  earlier.count(other => other == passage) + lost < supply.own + supply.shared
+}
+
+// Plays on with each of the choices until there are none, and counts the ways that it did so.
+fn explore(played: Case, edit asked: List<Text>, choices: fn(Case) -> List<Answer>) -> Int {
+  asked_before = asked.size
+  for passage in passages_asked(played) {
+    if not is_in_stock(passage, asked) {
+      panic("{passage} may run out after {played.turns.map(turn => turn.answer)}")
+    }
+
+    asked.push(passage)
+  }
+
+  var ways = 0
+  for answer in choices(played) {
+    var next = copy played
+    next.answer(answer)
+    ways += explore(next, edit asked, choices)
+  }
+
+  asked.truncate(asked_before)
+  max(ways, 1)
+}
+
+fn count_stocked(seed: Int, hours: Int, choices: fn(Case) -> List<Answer>) -> Int {
+  var asked = List<Text>()
+  explore(Case(random.new(seed)), edit asked, played => if played.hour() < hours {
+    choices(played)
+  } else {
+    []
+  })
+}
+
+fn offers(played: Case) -> List<Answer> { Move.all.map(move => played.offer(move)) }
+
+// The orders differ only in what comes before the fine. slow/every_night.stet takes each to dawn.
+test "no passage can run out by the fine, in any running order" {
+  set_time_limit(300s)
+  seeds =
+    Map.of(List.filled_by(200, seed => seed), seed => (Case(random.new(seed)).plot.papers, seed))
+  expect seeds.size == 12
+  expect count_stocked(each(seeds.values()), 6, offers) == 4096
+}
+
+test "no passage can run out by dawn, whatever the moves" {
+  set_time_limit(300s)
+  expect count_stocked(0, 8, offers) == 65_536
+}
+
+// Of the colors that the aurora hasn't been yet, one stands for all.
+test "no passage can run out, however the aurora goes back through its colors" {
+  set_time_limit(120s)
+  ways = count_stocked(0, 8, played => {
+    worn = played.colors() + [Color.green]
+    fresh = Color.all.first_where(color => not worn.has(color))
+    Color.all
+      .filter(color => color != played.color() and (worn.has(color) or fresh == color))
+      .map(color => Answer.color(color))
+  })
+
+  expect ways == 4111
+}
+
+test "no passage can run out when named colors mix with moves" (seed: Int, replies: [Reply; 8]) {
+  expect count_stocked(seed, 8, played => [answer_for(played, replies[played.hour()])]) == 1
+}
+
+test "all that a seed can draw has its passages" {
+  var needed = List<Text>()
+  for row in Excuse.all {
+    needed.extend(["appeal.{row.name}", "witness.{row.name}", "review.{row.name}"])
+  }
+
+  for row in Apology.all { needed.push("apology.{row.name}") }
+  for row in Color.all { needed.push("color.{row.name}") }
+  for row in Place.all { needed.push("spread.{row.name}") }
+  for row in Defect.all { needed.push("defect.{row.name}") }
+  for row in Attempt.all { needed.push("clamping.{row.name}") }
+  for row in Ruling.all { needed.extend(["ruling.{row.name}", "order.{row.name}"]) }
+  for row in Subplot.all {
+    for scene in "arrival trouble crisis meek bold meek.coda bold.coda".words() {
+      needed.push("{row.name}.{scene}")
+    }
+  }
+
+  expect needed.filter(passage => not is_in_stock(passage, [])) == []
 }
