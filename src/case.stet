@@ -35,6 +35,7 @@ pub type Case {
   claim @turns.size <= answer_count
   claim 2 * @turns.size <= @glow <= 4 * @turns.size
   claim plot.is_running_order(@plot.papers)
+  claim every ruling: Ruling { @plot.rulings.has(ruling) }
 
   // No run of apologies gets the aurora off its first offense, or leaves him nothing to strike off.
   claim @ledger.citations.size >= 2 and not @ledger.citations[0].is_struck
@@ -91,12 +92,23 @@ pub fn Case.count(self, move: Move) -> Int { @turns.count(turn => turn.answer.mo
 
 // Returns the move that the aurora has made most often, and of those that tie, the latest.
 pub fn Case.habit(self) -> Move? {
+  claim (result is none) == @turns.is_empty()
+  claim if result is some(habit) {
+    every move: Move { @count(move) <= @count(habit) }
+  }
+
   most = Move.all.map(move => @count(move)).max()
   @turns.map(turn => turn.answer.move()).last_where(move => @count(move) == most)
 }
 
 // Returns the regulation that lets the aurora stay, or none before dawn.
 pub fn Case.ruling(self) -> Ruling? {
+  // Whatever the aurora has done, he finds one.
+  claim (result is not none) == @is_closed()
+  claim if result is some(ruling) {
+    every move: Move { @count(move) <= @count(ruling.habit) }
+  }
+
   if not @is_closed() { return none }
   @plot.rulings.first_where(ruling => @habit() == ruling.habit)
 }
@@ -153,6 +165,9 @@ fn Case.next_color(self) -> Color {
 // Returns what the aurora would answer this hour, if it made this move.
 pub fn Case.offer(self, move: Move) -> Answer {
   require not @is_closed()
+
+  claim result.move() == move
+  claim result != :color(@color())
 
   match move {
     :appeal => :appeal(@plot.excuses[@hour()])

@@ -34,6 +34,9 @@ fn color_named(name: Str) -> Color? {
 }
 
 pub fn interpret(case: Case, line: Str) -> Choice {
+  // The book has patterns for six returns to a color, and staying the same would make a seventh.
+  claim result != :answer(:color(case.color()))
+
   phrase = line.lower_ascii().words().list().join(" ").trim_suffix(".").replace("colour", "color")
   if phrase is "quit" | "q" { return :quit }
   if move_named(phrase) is some(move) { return :answer(case.offer(move)) }

@@ -102,9 +102,18 @@ fn running_order(edit rng: random.Rng) -> List<Paper> {
   [:announcement, :warning, middle[0], middle[1], middle[2], middle[3], :fine, :summons, :search]
 }
 
+fn shuffled_rulings(edit rng: random.Rng) -> List<Ruling> {
+  claim every ruling: Ruling { result.has(ruling) }
+
+  rulings = rng.sample(Ruling.all, Ruling.all.size)
+  proof pigeonhole(rulings, ruling => ruling, Ruling.all)
+  rulings
+}
+
 pub fn draw(edit rng: random.Rng) -> Plot {
   claim result.papers.size == answer_count + 1
   claim is_running_order(result.papers)
+  claim every ruling: Ruling { result.rulings.has(ruling) }
 
   var places = List<Place>()
   for reach in 1..=answer_count {
@@ -119,7 +128,7 @@ pub fn draw(edit rng: random.Rng) -> Plot {
     attempt: pick(edit rng, Attempt.all),
     subplot: pick(edit rng, Subplot.all),
     papers: running_order(edit rng),
-    rulings: rng.sample(Ruling.all, Ruling.all.size),
+    rulings: shuffled_rulings(edit rng),
     excuses: rng.sample(Excuse.all, answer_count),
     apologies: rng.sample(Apology.all, answer_count),
     // The aurora starts out green, so that comes round last.

@@ -55,8 +55,17 @@ fn Poet.draft(edit self, pattern: Pattern, facts: [Fact]) -> Stanza? {
   find_rhymes(pattern.form, candidates, [])
 }
 
+spec fn is_pattern_for(at: Int, passage: Str) -> Bool {
+  0 <= at < book.patterns.size and book.patterns[at].passages.any(name => name == passage)
+}
+
 // Composes a stanza on one of the passage's patterns that he hasn't used yet.
 pub fn Poet.compose(edit self, passage: Str, facts: [Fact] = []) -> Stanza {
+  // It spends one pattern, which is one of the passage's, and none is ever spent twice.
+  claim @spent.size == (old @spent).size + 1
+  claim every at in old @spent { @spent.has(at) }
+  claim every at in @spent { (old @spent).has(at) or is_pattern_for(at, passage) }
+
   var fresh = List<Int>()
   for at, pattern in book.patterns {
     if pattern.passages.any(name => name == passage) and not @spent.has(at) { fresh.push(at) }
