@@ -14,6 +14,9 @@ data Options {
 
 Options is cli.Cli { seed as "-s --seed N", keep as "-k --keep FILE" }
 
+// It has no way to replace or remove a file.
+claim never uses files except [io.exists, io.save_new, io.Reader.read_line]
+
 // Returns none if the player quits, or the input ends.
 fn ask(edit input: io.Reader, case: Case) -> Answer? {
   io.write_stdout(menu.question(case))
@@ -28,11 +31,19 @@ fn ask(edit input: io.Reader, case: Case) -> Answer? {
 }
 
 fn print_case(shift: Night) {
+  claim if succeeds {
+    io.printed() is some(out) and out.ends_with(shift.case_file())
+  }
+
   io.write_stdout("\n{"- ".repeat(17)}tear here{" -".repeat(17)}\n\n{shift.case_file()}")
 }
 
 // If the case can't be saved it's printed, so that the night isn't lost.
 fn save_case(shift: Night, file: cli.File) {
+  claim before io.save_new(_, contents, _) { contents == shift.case_file().bytes }
+  claim if succeeds { io.save_new returned _ }
+  claim io.save_new returned _ or print_case called
+
   io.save_new(file.path(), shift.case_file()) catch e {
     print_case(shift)
     fail e
@@ -41,7 +52,16 @@ fn save_case(shift: Night, file: cli.File) {
   io.write_stdout("\nThe whole case is filed in {file.text()}.\n")
 }
 
+spec fn has_every_reply(kept: Night) -> Bool {
+  every Night.answer(_, _) returned notice { kept.served.has(notice) }
+}
+
 fn play(options: Options) {
+  // However the night ends, the case is kept, and it has every reply that he has served.
+  claim if succeeds { save_case returned _ or print_case returned _ }
+  claim before save_case(kept, _) { has_every_reply(kept) }
+  claim before print_case(kept) { has_every_reply(kept) }
+
   // It's kinder to say this at dusk than at dawn.
   if options.keep is some(file) and io.exists(file.path()) { fail io.error(file.path(), :exists) }
 

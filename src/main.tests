@@ -1,5 +1,6 @@
 // These tests run the real main on a simulated machine.
-import server/scenarios { read_file, run_command, write_file }
+import server/scenarios { becomes_true, read_file, run_command, start_command, write_file }
+import ./helpers { Reply }
 
 fn with_tool(scene: fn()) { scenarios.run(main, autostart: false, scene) }
 
@@ -21,6 +22,61 @@ test "the case file repeats every notice, word for word" with scenarios {
     expect notices.size == 9
     expect kept.contains(notices.join("\n=== "))
     expect kept.contains("Payable in person")
+  })
+}
+
+type Typed = reply(Reply) | nonsense
+type Ending = end_of_input | quit | dawn
+type Session = List<Typed> where it.size <= 10
+
+fn input_for(session: Session, ending: Ending) -> Text {
+  lines = session.map(typed => match typed {
+    :reply(:named(color)) => "{color.name}\n"
+    :reply(move) => "{move}\n"
+    :nonsense => "what\n"
+  })
+
+  lines.join("") + match ending {
+    :end_of_input => ""
+    :quit => "quit\n1\n"
+    :dawn => "1\n2\n3\n4\n1\n2\n3\n4\n"
+  }
+}
+
+// Returns what was shown during play, less the questions and the hints that followed them.
+fn without_prompts(played: Str) -> Text {
+  played.split_text("\n\n")
+    .filter(
+      block => not ["How does the", "Press Enter", "- - -", "The whole case"].any(
+        prompt => block.starts_with(prompt)
+      )
+    )
+    .join("\n\n")
+}
+
+test "however a night goes, the case that's kept is just what was shown" (
+  seed: Int,
+  session: Session,
+  ending: Ending,
+) with scenarios {
+  with_tool(() => {
+    input = input_for(session, ending)
+    printing = run_command("--seed {seed}", input: input)
+    saving = run_command("--seed {seed} --keep case.txt", input: input)
+    expect printing.exit_code == 0 and saving.exit_code == 0
+
+    (played, kept) = tear(printing.stdout)
+    (notices, some(back_page)) = kept.cut_text("\n\n=== Evidence") else panic("no back page")
+    expect notices == without_prompts(played)
+    expect notices == without_prompts(saving.stdout)
+    expect read_file("case.txt") == kept
+
+    is_dawn = notices.count("\n=== ") == 9
+    expect is_dawn or ending != :dawn
+    expect back_page.contains(if is_dawn { "The aurora may stay" } else { "Adjourned." })
+
+    pleas = notices.lines().filter_map(line => line.strip_prefix("Your answer:  Appeal: \""))
+    expect back_page.lines().filter_map(line => line.cut('"').1) == pleas
   })
 }
 
@@ -77,4 +133,21 @@ test "a case that can't be saved is printed" with scenarios {
     expect run.exit_code == 1 and run.stderr.contains("nowhere/case.txt")
     expect run.stdout == run_command("--seed 7", input: "1\n").stdout
   })
+}
+
+test "of two nights that are kept in one file, the later is printed instead" with scenarios {
+  with_tool(() => {
+    slow = start_command("--seed 7 --keep case.txt")
+    expect becomes_true(1s, () => slow.stdout().contains("How does the aurora answer?"))
+    expect run_command("--seed 8 --keep case.txt").exit_code == 0
+
+    slow.type_text("1\nquit\n")
+    expect slow.wait_for_exit(1s) == 1
+    expect slow.stdout() == run_command("--seed 7", input: "1\n").stdout
+    expect read_file("case.txt") == tear(run_command("--seed 8").stdout).1
+  })
+}
+
+test "a crash or a failing disk never leaves part of a case" with scenarios {
+  with_tool(() => scenarios.check_all_or_nothing("--seed 7 --keep case.txt", input: "1\n4\n"))
 }

@@ -7,8 +7,10 @@ import ./page
 import ./poet { Poet }
 
 pub type Night { seed: Int, pub readonly case: Case, poet: Poet, pub readonly served: List<Text> }
+  claim @served.size == @case.turns.size + 1
 
-pub fn Night.new(seed: Int) -> Night {
+// A night uses no port, so it depends on nothing but its seed and its answers.
+pub fn Night.new(seed: Int) -> Night uses nothing {
   opened = Case(random.stream(seed, 0))
   var attendant = Poet(random.stream(seed, 1))
   announcement = page.notice(opened, notices.write(edit attendant, opened))
@@ -16,7 +18,7 @@ pub fn Night.new(seed: Int) -> Night {
 }
 
 // Returns the notice that he serves in reply.
-pub fn Night.answer(edit self, answer: Answer) -> Text {
+pub fn Night.answer(edit self, answer: Answer) -> Text uses nothing {
   require not @case.is_closed()
 
   // What's served is what's filed, and no earlier notice changes.
@@ -30,4 +32,11 @@ pub fn Night.answer(edit self, answer: Answer) -> Text {
 
 pub fn Night.correspondence(self) -> Text { "{page.cover(@case, @seed)}\n{@served.join("\n")}" }
 
-pub fn Night.case_file(self) -> Text { "{@correspondence()}\n{page.schedules(@case)}" }
+pub fn Night.case_file(self) -> Text uses nothing {
+  // Between its cover and its back page are all the notices, word for word and in order, and
+  // nothing else.
+  claim result
+    == page.cover(@case, @seed) + "\n" + @served.join("\n") + "\n" + page.schedules(@case)
+
+  "{@correspondence()}\n{page.schedules(@case)}"
+}

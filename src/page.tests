@@ -1,5 +1,7 @@
 import random
+import ./helpers { Reply, answer_for }
 import ./poet { Poet }
+import ./reader { Part, read_notice }
 
 test "a line that's too wide is turned over, and loses no word" {
   expect indented("short", "  ") == "  short\n"
@@ -32,4 +34,16 @@ test "a limerick's short lines are set in" {
   var attendant = Poet(random.new(0))
   text = stanza_text(attendant.compose("warning.close"))
   expect text.lines().map(line => line.size - line.trim_start().size) == [2, 2, 5, 5, 2]
+}
+
+test "a notice shows every line that he composed, and no other" (seed: Int, replies: [Reply; 8]) {
+  var attendant = Poet(random.stream(seed, 1)), played = Case(random.new(seed))
+  for hour in 0..=8 {
+    if hour > 0 { played.answer(answer_for(played, replies[hour - 1])) }
+    sections = notices.write(edit attendant, played)
+    expect read_notice(notice(played, sections)).parts == sections.map(section => Part {
+      title: section.title.upper_ascii(),
+      paragraphs: section.paragraphs.map(stanzas => stanzas.flat_map(stanza => stanza.lines)),
+    })
+  }
 }
