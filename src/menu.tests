@@ -16,6 +16,21 @@ test "a move is chosen by its number or its name" {
   expect interpret(opened(), line) == :answer(opened().offer(move))
 }
 
+test "each number gives the answer that's printed beside it" (seed: Int, moves: [Move; 8]) {
+  var played = Case(random.new(seed))
+  for move in moves {
+    for number in 1..=4 {
+      :answer(answer) = interpret(played, "{number}") else panic("{number} is on the menu")
+      expect question(played).contains("\n  {number}  {page.describe(answer)}\n")
+    }
+
+    played.answer(played.offer(move))
+  }
+}
+
+expect interpret(opened(), "violet") == :answer(:color(:mauve))
+expect interpret(opened(), "yellow") == :answer(:color(:gold))
+
 test "a color can be named" {
   line = each("mauve", "3 mauve", "colour purple", "Change color to mauve.")
   expect interpret(opened(), line) == :answer(:color(:mauve))

@@ -1,6 +1,7 @@
 import random
 import ./aurora { Move }
 import ./reader { heard_sum }
+import ./lexicon
 
 fn text_of(sections: [Section]) -> Text {
   stanzas = sections.flat_map(section => section.paragraphs.flat_map(paragraph => paragraph))
@@ -38,6 +39,51 @@ test "an excuse is quoted back two hours later" (seed: Int) {
   (played, written) = play(seed, [Move.appeal; 8])
   for hour in 1..=6 {
     expect mentions(written[hour + 2], played.excuses()[hour - 1].quote)
+  }
+}
+
+test "if he says when an excuse was given, he has the time right" {
+  hour = each(1..=6)
+  clock = [
+    "eleven sharp", "of twelve", "dot of one", "exactly two", "precisely three", "of four",
+    "dot of five", "exactly six",
+  ]
+  var heard = Set<Text>()
+  for seed in 0..20 {
+    reply = play(seed, [Move.appeal; 8]).1[hour + 2][0]
+    for time in clock {
+      if mentions([reply], time) { heard.add(time) }
+    }
+  }
+
+  expect heard.keys() == [clock[hour - 1]]
+}
+
+test "his reply quotes just the excuse from two hours before" (seed: Int, moves: [Move; 8]) {
+  (played, written) = play(seed, moves)
+  for hour in 1..=8 {
+    // The first stanza is his reaction, which may repeat this hour's own excuse.
+    rest = Section { title: "", paragraphs: [written[hour][0].paragraphs[0][1..]] }
+    for excuse in aurora.Excuse.all {
+      is_due = hour >= 3 and played.turns[hour - 3].answer == :appeal(excuse)
+      expect mentions([rest], excuse.quote) == is_due
+    }
+  }
+}
+
+test "of several excuses, the driver takes up only the first" (seed: Int) {
+  (played, written) = play(seed, [Move.appeal; 5])
+  quoted = aurora.Excuse.all.filter(excuse => mentions(titled(written, "Witness"), excuse.quote))
+  expect quoted == [played.plot.excuses[0]]
+}
+
+test "the only colors that he names at a change are the new one and the last" (seed: Int) {
+  var poet = Poet(random.new(seed)), played = Case(random.new(seed)), was = Color.green
+  for color in [Color.red, :blue, :gold, :red, :gold, :blue, :green, :red] {
+    played.answer(:color(color))
+    spoken = lexicon.words(color_change(edit poet, played, color).lines.join(" "))
+    expect Color.all.filter(other => other != was and spoken.has(other.name)) == [color]
+    was = color
   }
 }
 
