@@ -14,8 +14,8 @@ fn verse_lines(shift: Night) -> List<Text> {
   text.lines().filter(line => line.size - line.trim_start().size is 2 | 5).map(line => "{line}")
 }
 
-test "every night has all its papers, and no line twice" (seed: Int, moves: [Move; 8]) {
-  shift = played(seed, moves)
+test "every night has all its papers, and no line twice" (seed: Int, replies: [Reply; 8]) {
+  shift = answered(seed, replies)
   file = shift.case_file()
   for title in ["WARNING", "CLAMPING", "WITNESS", "ITEMIZED", "SUMMONS", "DETERMINATION"] {
     expect file.count("\n{title}") == 1
