@@ -5,6 +5,9 @@
   rhymes with "Fourteen", and "seventy" has two syllables. The spelling follows SPEC.md.
 - Does "prints out for keeping" mean the screen or a file? It's the screen, unless `--keep` names a
   file.
+- Must every stanza be grander than the last? I take it to mean his register, hour by hour. The
+  first half of the itemized fine is dry even if he's rapt by then, and his rebuttals have one voice
+  all night.
 
 ## Rules that must always hold
 1. Every verse rhymes and scans when I read it aloud.

@@ -23,26 +23,61 @@ subplots. Your answers decide how the subplot ends, and which kind of regulation
 ## How sure it is
 
 **Proved**
-- The ledger's fine is the sum of the citations that haven't been struck off, is never negative, and
-  doesn't change after the sixth answer, when it's itemized. Putting it into words is only tested.
-- He forgets no answer, and his list of excuses has just those that you gave. Quoting them is only
-  tested.
-- A line that passes the meter check has the right number of syllables, and no longer word's main
-  stress falls off the beat.
-- Every night's schedule has each kind of paper, and ends with the fine, the summons and the search.
-- His register (plain, stirred, rapt) never drops, and is rapt by the summons.
-- Each reply is added unchanged to the notices on file. Printing the file is only tested.
+- *What an answer costs.* The case opens with two offenses. Each of the first six answers is cited
+  at a price from the tariff, unless it's an apology and he didn't accept one the hour before. That
+  strikes off the latest standing offense, and leaves the other citations as they were. The clamping
+  order and the subplot add one offense each, and nothing else changes the ledger.
+- *The fine* is the sum of the citations that stand, is from £13 to £690, and doesn't change after
+  the sixth answer. Putting it into words and printed figures is only tested.
+- *Meter.* A line passes the check just if it has the right number of syllables, no longer word's
+  main stress falls off the beat, and its last beat isn't on a weak syllable. Another beat may be,
+  but not beside a stress, not in anapests and not three times running. A stressed word of one
+  syllable may fall off the beat.
+- *Rhyme.* Two lines pass the check just if their last words are of one rhyming family, with
+  different consonants leading into it. So no word rhymes with itself. Splitting a line into words,
+  and reading the lists in words/, are only tested.
+- *His memory.* He forgets no answer, and his list of excuses has just those that you gave. Quoting
+  them is only tested.
+- *The schedule* has each kind of paper once, begins the subplot before it ends it, and closes with
+  the fine, the summons and the search. At dawn there's always a regulation, for a move that you
+  made at least as often as any other. Writing those papers, and settling a tie, are only tested.
+- *His register* (plain, stirred, rapt) starts plain, never drops or skips, and is rapt by the
+  summons. That the verse follows it is only tested.
+- *Fresh jokes.* Each stanza crosses off one of its passage's patterns that he hadn't yet used. That
+  no line repeats, and that he never runs out, are only tested.
+- *The kept case.* If the program ends without an error, it has printed or saved the case, which has
+  every notice on file, word for word and in order, and every reply is on file. If saving fails, it
+  tries to print. That the screen showed the same words during play is only tested.
+
+**Checked by the compiler**
+- A night depends on nothing but its seed and your answers.
+- The only call that writes a file is one that refuses to replace another.
 
 **Checked at run time**
-- Each stanza is checked for rhyme and meter as it's made.
+- Each stanza is checked for rhyme and meter as it's made. It's proved that no stanza gets round
+  that check, and that it covers every line and every pair that the form rhymes. If no wording
+  passed, or a passage ran out of patterns, the program would stop.
 
 **Tested**
 - Every pattern rhymes and scans with every offense, price, total, excuse, color, time and name that
-  could go into it, and every pattern turns up in some night.
-- The prices spoken in the itemized fine add up to the spoken total, and each item was cited in
-  verse.
-- All 65,536 sequences of moves reach dawn, for one seed. In generated nights no line is repeated,
-  every excuse comes back, and a seed repeats its night.
+  could go into it, and every pattern turns up in some night. Every pair of words in
+  words/rhymes.txt rhymes or not as that file says.
+- Every pattern that gives a price says the right one, for the whole tariff. In generated nights, an
+  account that's kept from the verse alone agrees with each printed figure, each "Fine to date", the
+  itemized fine and the back page.
+- In generated nights, each citation and remark, and the close of the clamping order and of the
+  witness statement, comes from the patterns for its hour's register. Whether those sound grander is
+  left to the ear, and the other passages have one voice.
+- No passage can run out, whichever patterns he picks, in: all 65,536 sequences of moves in one
+  running order, every sequence as far as the fine in all twelve, every way of going back through
+  the colors, and generated nights that mix those.
+- `stet run slow/every_night.stet` plays every sequence of answers to dawn, named colors included,
+  with one seed for each running order. That's 4.5 million nights and five minutes, so the gate
+  leaves it out. Here and above, one color that hasn't been used yet stands for the others.
+- In generated nights no line is repeated, every excuse comes back, the endings fit the answers, the
+  page shows every line that he composed, and a seed repeats its night.
+- In generated sessions, with nonsense and quitting, the case that's printed or saved is just what
+  was shown. A crash or a failing disk never leaves part of a case under its name.
 
 All of the rhyme and meter checks trust the pronunciations in words/, which were written by hand.
 
@@ -50,4 +85,4 @@ All of the rhyme and meter checks trust the pronunciations in words/, which were
 
 The patterns are in verse/, and the top of src/book.stet explains how they're written. Add any new
 word to words/stresses.txt, and to words/rhymes.txt if it ends a line. The tests name each line that
-limps or has no rhyme.
+limps or has no rhyme. If you change which passages he writes when, run slow/every_night.stet too.
