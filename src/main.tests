@@ -1,4 +1,5 @@
 // These tests run the real main on a simulated machine.
+import system { FakeStdin, FakeStdout }
 import server/scenarios { becomes_true, read_file, run_command, start_command, write_file }
 import ./helpers { Reply }
 
@@ -150,4 +151,22 @@ test "of two nights that are kept in one file, the later is printed instead" wit
 
 test "a crash or a failing disk never leaves part of a case" with scenarios {
   with_tool(() => scenarios.check_all_or_nothing("--seed 7 --keep case.txt", input: "1\n4\n"))
+}
+
+test "the case is saved even if the output is lost" with scenarios {
+  with_tool(() => {
+    run = start_command("--seed 7 --keep case.txt", has_piped_output: true)
+    expect becomes_true(1s, () => run.stdout().contains("How does the aurora answer?"))
+    run.close_output()
+    run.type_text("1\n")
+    expect run.wait_for_exit(1s) == 1
+    expect read_file("case.txt") == tear(run_command("--seed 7", input: "1\n").stdout).1
+  })
+}
+
+test "the case is printed even if the input is lost"
+    with Stdin = FakeStdin.new(""), Stdout = FakeStdout.new() {
+  Stdin.read_into.answer_next(:failed(:other))
+  expect play(Options { seed: 7, keep: none }) fails io.Error { reason: :other, .. }
+  expect Stdout.out.ends_with(Night(7).case_file())
 }
