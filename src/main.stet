@@ -58,6 +58,10 @@ spec fn has_every_reply(kept: Night) -> Bool {
 
 fn play(options: Options) {
   // However the night ends, the case is kept, and it has every reply that he has served.
+  claim after Night.new returned _ {
+    if options.keep is none { print_case called } else { io.save_new called }
+  }
+
   claim if succeeds { save_case returned _ or print_case returned _ }
   claim before save_case(kept, _) { has_every_reply(kept) }
   claim before print_case(kept) { has_every_reply(kept) }
