@@ -37,7 +37,8 @@
 - The aurora is always allowed to stay. The regulation suits its most frequent move, and a tie goes
   to the later one.
 - A line that he doesn't understand gets a hint, and doesn't use up the hour.
-- Quitting, or the end of the input, adjourns the case, which is still printed or saved.
+- Quitting, or the end of the input, adjourns the case, which is still printed or saved. So does a
+  failure of the input or the output. A signal, such as Ctrl-C, keeps nothing.
 - `--keep` never overwrites: a file that exists is refused before the night begins. If saving fails
   at the end, the case is printed. Both exit with 1, as lost input or output does. A bad option
   exits with 2.

@@ -46,8 +46,9 @@ subplots. Your answers decide how the subplot ends, and which kind of regulation
 - *Fresh jokes.* Each stanza crosses off one of its passage's patterns that he hadn't yet used. That
   no line repeats, and that he never runs out, are only tested.
 - *The kept case.* If the program ends without an error, it has printed or saved the case, which has
-  every notice on file, word for word and in order, and every reply is on file. If saving fails, it
-  tries to print. That the screen showed the same words during play is only tested.
+  every notice on file, word for word and in order, and every reply is on file. If the input or the
+  output fails, it still tries to keep the case, and if saving fails, it tries to print. Ctrl-C
+  keeps nothing. That the screen showed the same words during play is only tested.
 
 **Checked by the compiler**
 - A night depends on nothing but its seed and your answers.
@@ -77,7 +78,8 @@ subplots. Your answers decide how the subplot ends, and which kind of regulation
 - In generated nights no line is repeated, every excuse comes back, the endings fit the answers, the
   page shows every line that he composed, and a seed repeats its night.
 - In generated sessions, with nonsense and quitting, the case that's printed or saved is just what
-  was shown. A crash or a failing disk never leaves part of a case under its name.
+  was shown. A crash or a failing disk never leaves part of a case under its name. Whichever read
+  or write fails during play, the case is saved as far as it got.
 
 All of the rhyme and meter checks trust the pronunciations in words/, which were written by hand.
 

@@ -41,15 +41,38 @@ fn print_case(shift: Night) {
 // If the case can't be saved it's printed, so that the night isn't lost.
 fn save_case(shift: Night, file: cli.File) {
   claim before io.save_new(_, contents, _) { contents == shift.case_file().bytes }
+  claim io.save_new called
   claim if succeeds { io.save_new returned _ }
   claim io.save_new returned _ or print_case called
 
   io.save_new(file.path(), shift.case_file()) catch e {
-    print_case(shift)
+    print_case(shift) catch _ {}  // If the output is lost too, it's the file that he reports.
     fail e
   }
 
   io.write_stdout("\nThe whole case is filed in {file.text()}.\n")
+}
+
+fn keep_case(shift: Night, destination: cli.File?) {
+  if destination is some(file) { save_case(shift, file) } else { print_case(shift) }
+}
+
+// Serves notices and takes answers, until dawn or until the player stops.
+fn correspond(edit shift: Night, pauses_at_dawn: Bool) {
+  claim has_every_reply(shift)
+
+  var input = io.stdin()
+  io.write_stdout(shift.correspondence())
+  while not shift.case.is_closed() {
+    answer = ask(edit input, shift.case) else return
+    io.write_stdout("\n" + shift.answer(answer))
+  }
+
+  // Without a pause, the case file would scroll the ending away before it had been read.
+  if pauses_at_dawn {
+    io.write_stdout("\nPress Enter, and the machine will print the whole case.\n")
+    _ = input.read_line()
+  }
 }
 
 spec fn has_every_reply(kept: Night) -> Bool {
@@ -69,22 +92,13 @@ fn play(options: Options) {
   // It's kinder to say this at dusk than at dawn.
   if options.keep is some(file) and io.exists(file.path()) { fail io.error(file.path(), :exists) }
 
-  var input = io.stdin(), shift = Night(options.seed else Random.below(1_000_000))
-  io.write_stdout(shift.correspondence())
-  while not shift.case.is_closed() {
-    answer = ask(edit input, shift.case) else break
-    io.write_stdout("\n" + shift.answer(answer))
+  var shift = Night(options.seed else Random.below(1_000_000))
+  correspond(edit shift, pauses_at_dawn: options.keep is none) catch e {
+    keep_case(shift, options.keep)
+    fail e
   }
 
-  if options.keep is some(file) { return save_case(shift, file) }
-
-  // Without a pause, the case file would scroll the ending away before it had been read.
-  if shift.case.is_closed() {
-    io.write_stdout("\nPress Enter, and the machine will print the whole case.\n")
-    _ = input.read_line()
-  }
-
-  print_case(shift)
+  keep_case(shift, options.keep)
 }
 
 fn main() -> u8 {

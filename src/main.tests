@@ -1,6 +1,7 @@
 // These tests run the real main on a simulated machine.
 import system { FakeStdin, FakeStdout }
 import server/scenarios { becomes_true, read_file, run_command, start_command, write_file }
+import ./aurora { Move }
 import ./helpers { Reply }
 
 fn with_tool(scene: fn()) { scenarios.run(main, autostart: false, scene) }
@@ -149,8 +150,84 @@ test "of two nights that are kept in one file, the later is printed instead" wit
   })
 }
 
+fn keep_two_hours() -> u8 {
+  options = cli.read<Options>("aurora") catch e { return cli.report(e) }
+  var shift = Night(7)
+  for move in [Move.appeal, :spread] { _ = shift.answer(shift.case.offer(move)) }
+  keep_case(shift, options.keep) catch _ { return 1 }
+  0
+}
+
+// The check also fails the standard streams, which rightly adjourns a night early. So these nights
+// have no answers left to lose.
 test "a crash or a failing disk never leaves part of a case" with scenarios {
-  with_tool(() => scenarios.check_all_or_nothing("--seed 7 --keep case.txt", input: "1\n4\n"))
+  with_tool(() => scenarios.check_all_or_nothing("--seed 7 --keep case.txt"))
+}
+
+test "a crash or a failing disk never leaves part of a longer case" with scenarios {
+  scenarios.run(
+    keep_two_hours,
+    autostart: false,
+    () => scenarios.check_all_or_nothing("--keep case.txt"),
+  )
+}
+
+// Gives one answer to each read, and then ends or fails.
+shared type Keyboard { answers: List<Text>, is_lost: Bool }
+
+Keyboard is Stdin {
+  fn read(edit self, _max_bytes: Int) -> Stdin.read { panic("a Reader uses read_into") }
+  fn open_file(edit self) -> Stdin.open_file { :stream }
+  fn stat_file(self) -> Stdin.stat_file { :stream }
+
+  fn read_into(edit self, edit into: [u8]) -> Stdin.read_into {
+    if @answers.is_empty() {
+      return if @is_lost { :failed(:other) } else { :closed }
+    }
+
+    line = "{@answers.remove(0)}\n"
+    for at, byte in line.bytes { into[at] = byte }
+    :ok(line.size)
+  }
+}
+
+// Takes this many writes, and fails the rest.
+shared type Screen { writes_left: Int }
+
+Screen is Stdout {
+  fn write(edit self, _data: [u8]) { panic("write_stdout doesn't buffer") }
+  fn flush(edit self) -> Stdout.flush { :done }
+
+  fn write_unbuffered(edit self, _data: [u8], _more_ms: Int) -> Stdout.write_unbuffered {
+    if @writes_left == 0 { return :failed(:other) }
+    @writes_left -= 1
+    :done
+  }
+}
+
+fn main_on(take keyboard: Keyboard, take screen: Screen) -> u8 {
+  with Stdin = take keyboard, Stdout = take screen { main() }
+}
+
+test "whichever read or write fails, the case is saved as far as it got" with scenarios {
+  typed = each(0..=8)
+  writes = each(0..18)
+
+  // After the announcement, he writes a question and a notice for each answer.
+  var expected = Night(7)
+  for _ in 0..min(typed, writes / 2) { _ = expected.answer(expected.case.offer(:appeal)) }
+
+  scenarios.run(
+    () => main_on(
+      Keyboard { answers: List.filled(typed, "1"), is_lost: true },
+      Screen { writes_left: writes },
+    ),
+    autostart: false,
+    () => {
+      expect run_command("--seed 7 --keep case.txt").exit_code == 1
+      expect read_file("case.txt") == expected.case_file()
+    },
+  )
 }
 
 test "the case is saved even if the output is lost" with scenarios {
@@ -161,6 +238,15 @@ test "the case is saved even if the output is lost" with scenarios {
     run.type_text("1\n")
     expect run.wait_for_exit(1s) == 1
     expect read_file("case.txt") == tear(run_command("--seed 7", input: "1\n").stdout).1
+  })
+}
+
+test "a failed save is reported even if the output is lost too" with scenarios {
+  with_tool(() => {
+    run = start_command("--seed 7 --keep nowhere/case.txt", has_piped_output: true)
+    run.close_output()
+    run.type_text("1\n")
+    expect run.wait_for_exit(1s) == 1 and run.stderr().contains("nowhere/case.txt")
   })
 }
 
