@@ -156,3 +156,15 @@ test "the figures agree however the apologies fall" {
 test "the figures agree whenever the case is adjourned" {
   audit(14, List.filled(each(0..8), Reply.apologize))
 }
+
+test "he doesn't say what the case contradicts" {
+  (blue, green) = (Reply.named(:blue), Reply.named(:green))
+  nights: List<(Int, List<Reply>, Text)> = [
+    (73, [blue, green, blue, green, blue, green, blue, green], "green already once tonight"),
+    (91, [:apologize, :apologize, :apologize, :named(:gold), :apologize, :apologize], "sorry once"),
+    (23, [:apologize, blue, :spread, :named(:pink), :apologize, :spread, :spread], "Each time I"),
+    (215, [:apologize, :apologize, :named(:white), green], "persons present? Only me."),
+  ]
+  (seed, replies, untruth) = each(nights)
+  expect verse_lines(answered(seed, replies)).filter(line => line.contains(untruth)) == []
+}
