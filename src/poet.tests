@@ -3,6 +3,7 @@ import ./case { Case, Register }
 import ./facts as phrased
 import ./helpers { Reply, all_offenses, answer_for }
 import ./ledger { Citation }
+import ./lexicon
 import ./money
 import ./reader { heard_price }
 import ./notices
@@ -240,6 +241,50 @@ test "the regulation in the verse is the one that the case finds" (seed: Int, re
   ruling = played.ruling() else panic("the aurora may always stay")
   found = passages_asked(played).filter(passage => passage.cut('.').0 is "ruling" | "order")
   expect found == ["ruling.{ruling.name}", "order.{ruling.name}"]
+}
+
+// The passages in which he goes back over the night, by how their names begin.
+const recollections = [
+  "color.again", "apology.refused", "evidence", "remark", "review", "summons.excuse",
+  "summons.apologize", "summons.color", "summons.spread",
+]
+
+const counts = [
+  "once", "twice", "two", "three", "second", "third", "half", "each", "every", "only me", "alone",
+  "nobody",
+]
+
+// Returns the phrases with a count in them that these replies bear out, or that aren't about them.
+fn fair_counts(replies: [Reply]) -> List<Text> {
+  var fair: List<Text> = ["at once", "once more", "a marble once", "half of my life"]
+  if replies is [.., :apologize, :apologize] { fair.push("two in quick succession") }
+  if replies is [.., :appeal, _, _] { fair.push("two hours ago") }
+  if replies.count(reply => reply == :apologize) >= replies.size / 2 {
+    fair.push("sorry half the night")
+  }
+
+  fair
+}
+
+fn has_unfounded_count(line: Str, replies: [Reply]) -> Bool {
+  var spoken = " {lexicon.words(line).join(" ")} "
+  for phrase in fair_counts(replies) { spoken = spoken.replace(phrase, "") }
+  counts.any(count => spoken.contains(" {count} "))
+}
+
+test "whichever pattern he picks, the case bears out his counts" (seed: Int, replies: [Reply; 8]) {
+  var played = Case(random.new(seed))
+  for at, reply in replies {
+    played.answer(answer_for(played, reply))
+    asked =
+      passages_asked(played).filter(name => recollections.any(start => name.starts_with(start)))
+    for pattern in book.patterns {
+      if not pattern.passages.any(name => asked.has(name)) { continue }
+      for wordings in pattern.lines {
+        expect wordings.filter(line => has_unfounded_count(line, replies[..=at])) == []
+      }
+    }
+  }
 }
 
 // A passage has `own` patterns to itself, and `shared` more that its `rivals` may get to first.
