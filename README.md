@@ -77,6 +77,8 @@ subplots. Your answers decide how the subplot ends, and which kind of regulation
   leaves it out. Here and above, one color that hasn't been used yet stands for the others.
 - In generated nights no line is repeated, every excuse comes back, the endings fit the answers, the
   page shows every line that he composed, and a seed repeats its night.
+- Where he looks back on the night with a word such as "once", "two" or "each", the answers bear him
+  out. Whether the rest of his story hangs together is left to the reader.
 - In generated sessions, with nonsense and quitting, the case that's printed or saved is just what
   was shown. A crash or a failing disk never leaves part of a case under its name. Whichever read
   or write fails during play, the case is saved as far as it got.

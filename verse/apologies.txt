@@ -70,7 +70,7 @@ one apology is manners, and a second's a campaign.
 But I let you off an hour ago. I can't be seen to bend.
 If it gets around the hatchbacks, I don't know where it will end.
 
-But you told me you were sorry once, and stayed exactly put,
+But you told me you were sorry, and you stayed exactly put,
 and my sympathy is waning, like the feeling in my foot.
 
 But I've used up my discretion. I am issued it in rations,

@@ -62,7 +62,7 @@ It's as impudent a respray as the trade has ever seen.
 
 # For a color that the aurora has changed to before.
 == color.again : tannoy
-You've been {color} already once tonight. I have it in the book.
+You've been {color} before, this very night. I have it in the book.
 Did you think that I'd forgotten? Did you think I didn't look?
 
 So it's {color} again. I'd only just amended it to {was}.

@@ -41,7 +41,7 @@ His reason: to observe. For how long: still.
 Position of his mouth: a little wide.
 Has he returned to duty? No. He will.
 
-Were other persons present? Only me.
+Has next of kin been told? He cannot be.
 My father would have liked it. He did gates.
 He always said there wasn't much to see
 above the height of people's number plates.

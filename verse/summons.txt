@@ -74,7 +74,7 @@ I take it that it gets all this from you.
 
 == summons.spread : quatrain
 It's offered no defense, except to grow.
-Each time I asked it, civilly, to stop,
+And when I asked it, civilly, to stop,
 it found another county down below,
 and laid itself, with tenderness, on top.
 

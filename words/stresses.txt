@@ -68,11 +68,11 @@ CRIM.son CROSS.~word DAM.age DATE DAYS DEALT de.SCRIBE de.SCRIP.tion DID.n't DIE
 DRAW DRY dun.DEE DU.ty EDGE EF.fort EN.trance e.QUIP.ment es.TAB.lished ES.ti.~mat.ed E.ven
 EV.i.dence EX ex.ACT.ly ex.ALT.ed ex.CEED EYE.~sore FACT FAIR FAR.oe FA.ther FED FLAT FLOOD.~lights
 FOL.low FORM FOUND GATE GLEAM.ing GOLD GUARD HAD.n't HAIR HARP HAT HEAD.~room HEIGHT HILL his
-HORSE.~box ~how HUMPS ICE i.NI.tial ~in.SIDE in.SIST IN.terest in.VOLVED IS.lands IS.n't JEAN KNEES
-KNOWN LAID LARGE.ly LAV LEAVE LEFT LIFE LIKED LI.lac LIT.ter LOAD lo.CA.tion LOOKED LOOSE LOST LOVE
-LOW MAN MAR.ble MARK.ings MEAS.ure MEAS.ured MEM.ber MILES MINT MOD.el MOUTH MOVES MUCH NEAT.er NEED
-NICE NONE NORTH NOR.ther.ly NOT.ing ob.SERVE ob.SERV.ing OH ~out.SIDE ~o.ver.LEAF OWN PAINT PAINT.ed
-PAINT.~work PALES PAL.lets PAR.al.~lel PARK.est PER.son PER.sons PHO.to.~graph POR.tion po.SI.tion
+HORSE.~box ~how HUMPS ICE i.NI.tial ~in.SIDE in.SIST IN.terest in.VOLVED IS.lands IS.n't JEAN KIN
+KNEES KNOWN LAID LARGE.ly LAV LEAVE LEFT LIFE LIKED LI.lac LIT.ter LOAD lo.CA.tion LOOKED LOOSE LOST
+LOVE LOW MAN MAR.ble MARK.ings MEAS.ure MEAS.ured MEM.ber MILES MINT MOD.el MOUTH MOVES MUCH NEAT.er
+NEED NICE NONE NORTH NOR.ther.ly NOT.ing ob.SERVE ob.SERV.ing OH ~out.SIDE ~o.ver.LEAF OWN PAINT
+PAINT.ed PAINT.~work PALES PAL.lets PAR.al.~lel PARK.est PER.son PHO.to.~graph POR.tion po.SI.tion
 POUR.ing PRINT PSALMS PUD.dles PUR.ple QUAN.ti.ty QUITE RAMPS RATH.er READ REA.son REC.ord RED
 re.PORTS re.TURNED RISE RIV.er ROOFED RO.ta ROUND RUDE SAID SAIL SEA SEEMED SHAPE ~she SHED SHEEN
 SHEETS SHIP ~should SIGHT SIG.nal.ing SIL.ver SIT.ting SKIPS SKY SKY.~light SLOW.ly SPEED SPENT
