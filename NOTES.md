@@ -7,7 +7,14 @@
   file.
 - Must every stanza be grander than the last? I take it to mean his register, hour by hour. The
   first half of the itemized fine is dry even if he's rapt by then, and his rebuttals have one voice
-  all night.
+  all night. With `--seed 14` and six spreads, five dry couplets follow "Let all the thrones of
+  Heaven hear". There are enough grand ones for the whole fine, if that's wanted.
+- May a total be said as "three hundred pounds and fifty-seven"? Most are, for the meter, and a
+  listener could take it for £300.57. "Three hundred fifty-seven" scans, but isn't British.
+- Is a repeated offense a repeated joke? Each return to a color is cited in the same words, such as
+  "posing as a traffic light", though in a new couplet. It could have an offense of its own.
+- Should the last stanza name the aurora's present color? It says green, to echo the first.
+- Should Ctrl-C keep the case, as `quit` does? It abandons the night, even with `--keep`.
 
 ## Rules that must always hold
 1. Every verse rhymes and scans when I read it aloud.

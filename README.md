@@ -50,6 +50,8 @@ subplots. Your answers decide how the subplot ends, and which kind of regulation
   output fails, it still tries to keep the case, and if saving fails, it tries to print. Ctrl-C
   keeps nothing. That the screen showed the same words during play is only tested.
 
+These proofs begin once an answer has reached the case. That it's the one you typed is only tested.
+
 **Checked by the compiler**
 - A night depends on nothing but its seed and your answers.
 - The only call that writes a file is one that refuses to replace another.
