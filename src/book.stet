@@ -15,9 +15,13 @@ pub data Pattern { passages: List<Text>, form: Form, lines: List<List<Text>> }
 const files: [(Str, Str)] = embed "../verse/"
 pub const patterns: List<Pattern> = files.flat_map(((_, text)) => parse(text))
 
+fn has_open_bracket(line: Str) -> Bool { (line.cut_last(']').1 else line).has('[') }
+
 fn expand_brackets(line: Str) -> List<Text> {
+  require not has_open_bracket(line)
+
   (before, some(rest)) = line.cut('[') else return [line]
-  (choices, some(after)) = rest.cut(']') else panic("a bracket is left open in: {line}")
+  (choices, some(after)) = rest.cut(']') else panic("every bracket is closed")
   endings = expand_brackets(after)
   choices.split('|').list().flat_map(choice => endings.map(ending => "{before}{choice}{ending}"))
 }

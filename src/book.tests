@@ -1,4 +1,5 @@
 expect expand_brackets("[a|b] c [d|e]") == ["a c d", "a c e", "b c d", "b c e"]
+expect has_open_bracket("[a|b") and has_open_bracket("[][][")
 
 test "a passage holds patterns, whose lines hold alternatives" {
   found = parse("# note\n== one two : memo\na\n| [b|c]\nd\n\ne\nf\n== three : heroic\ng\n")
