@@ -1,20 +1,9 @@
 # Notes
 
 ## Open questions
-- Whose accent decides what rhymes and scans? The depot is British, so the attendant's does: "been"
-  rhymes with "Fourteen", and "seventy" has two syllables. The spelling follows SPEC.md.
-- Does "prints out for keeping" mean the screen or a file? It's the screen, unless `--keep` names a
-  file.
-- Must every stanza be grander than the last? I take it to mean his register, hour by hour. The
-  first half of the itemized fine is dry even if he's rapt by then, and his rebuttals have one voice
-  all night. With `--seed 14` and six spreads, five dry couplets follow "Let all the thrones of
-  Heaven hear". There are enough grand ones for the whole fine, if that's wanted.
 - May a total be said as "three hundred pounds and fifty-seven"? Most are, for the meter, and a
   listener could take it for £300.57. "Three hundred fifty-seven" scans, but isn't British.
-- Is a repeated offense a repeated joke? Each return to a color is cited in the same words, such as
-  "posing as a traffic light", though in a new couplet. It could have an offense of its own.
 - Should the last stanza name the aurora's present color? It says green, to echo the first.
-- Should Ctrl-C keep the case, as `quit` does? It abandons the night, even with `--keep`.
 
 ## Rules that must always hold
 1. Every verse rhymes and scans when I read it aloud.
@@ -23,16 +12,22 @@
 3. Every excuse that I give comes back as evidence, and he never quotes one that I didn't give.
 4. Whatever I answer, I get a warning, a clamping order, a witness statement and a fine, and by dawn
    he has summoned the Sun and looked for a way to let me stay.
-5. His language only ever grows grander, and he never tells the same joke twice in a night.
+5. His register only ever grows grander, hour by hour, and he never tells the same joke twice in a
+   night.
 6. The same seed and answers give me the same night, and another seed gives me another.
 7. The case that I keep has every notice, word for word.
 
 ## Other rules
+- His accent is British, and decides what rhymes and scans: "been" rhymes with "Fourteen", and
+  "seventy" has two syllables. The spelling follows SPEC.md.
 - Two offenses are cited at ten o'clock. Until 4 a.m. each answer costs one more, unless it's an
   apology that he accepts. The clamping order and the subplot each add their own. A price is from
   £13 to £69, by the seed.
+- An offense that's repeated is cited under the same name, in a new couplet. That isn't the same
+  joke twice.
 - An apology strikes off the latest offense that stands, unless he accepted one the hour before.
 - The itemized fine, at 4 a.m., is final. Later answers are "seen, and not cited".
+- The itemized fine retells the night, so it starts dry and swells, whatever his register.
 - An excuse is quoted two hours later if the night lasts, and always at dawn. The forklift driver
   takes up the first excuse, and the summons quotes the latest.
 - The excuse and the apology on offer change every hour. Each spread reaches farther than the last.
@@ -44,8 +39,10 @@
 - The aurora is always allowed to stay. The regulation suits its most frequent move, and a tie goes
   to the later one.
 - A line that he doesn't understand gets a hint, and doesn't use up the hour.
+- The case prints on the screen, unless `--keep` names a file.
 - Quitting, or the end of the input, adjourns the case, which is still printed or saved. So does a
-  failure of the input or the output. A signal, such as Ctrl-C, keeps nothing.
+  failure of the input or the output. Ctrl-C, or another signal, abandons the night, even with
+  `--keep`. `quit` is the way to keep it.
 - `--keep` never overwrites: a file that exists is refused before the night begins. If saving fails
   at the end, the case is printed. Both exit with 1, as lost input or output does. A bad option
   exits with 2.
