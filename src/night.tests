@@ -1,5 +1,6 @@
 import ./aurora { Move }
 import ./helpers { Reply, all_offenses, answer_for }
+import ./menu
 import ./reader { Notice, couplets, heard_price, heard_sum, read_notice, rows_of }
 
 fn played(seed: Int, moves: [Move]) -> Night {
@@ -105,13 +106,19 @@ fn enter(
   rows + [("Fine to date", "£{account.sum(entry => entry.price)}")]
 }
 
-fn expect_itemized(notice: Notice, account: [Entry]) {
+// Returns the couplets of its opening, of its items and of its total.
+fn itemized_fine(notice: Notice) -> List<List<Text>> {
   fine = notice.parts.first_where(part => part.title == "ITEMIZED FINE") else panic("no fine")
-  items = couplets(fine.paragraphs[1])
+  fine.paragraphs.map(paragraph => couplets(paragraph))
+}
+
+fn expect_itemized(notice: Notice, account: [Entry]) {
+  fine = itemized_fine(notice)
+  items = fine[1]
   expect items.size == account.size
   for at, entry in account { expect heard_price(items[at], entry.offense) == entry.price }
 
-  expect heard_sum(fine.paragraphs[2][0]) == account.sum(entry => entry.price)
+  expect heard_sum(fine[2][0]) == account.sum(entry => entry.price)
 }
 
 // Keeps an account from the verse alone, and compares every printed figure with it.
@@ -167,4 +174,29 @@ test "he doesn't say what the case contradicts" {
   ]
   (seed, replies, untruth) = each(nights)
   expect verse_lines(answered(seed, replies)).filter(line => line.contains(untruth)) == []
+}
+
+// Plays a night from the words that a player types.
+fn typed(seed: Int, answers: Str) -> Night {
+  var shift = Night(seed)
+  for word in answers.words() {
+    :answer(answer) = menu.interpret(shift.case, word) else panic("he doesn't take {word}")
+    _ = shift.answer(answer)
+  }
+
+  shift
+}
+
+test "he says the total in whole pounds" {
+  (seed, answers, fine, said) = each(
+    (14, "4 4 4 4 4 4 1 2", 357, "three hundred pounds, and fifty-seven more."),
+    (275, "1 4 3 3 1 1 3 2", 312, "three hundred pounds, and twelve pounds more."),
+    (23, "3 2 2 4 4 2 2 2", 220, "two hundred pounds, and twenty more."),
+    (58, "3 4 1 4 1 2 2 1", 300, "three hundred pounds."),
+    (215, "2 2 2 2 2 1 3 2", 82, "eighty-two"),
+    (14, "red 1 2 4 1 2 4 4", 207, "two hundred pounds, and seven more."),
+  )
+  notice = read_notice(typed(seed, answers).served[6])
+  expect notice.rows.last() == ("Fine to date", "£{fine}")
+  expect itemized_fine(notice)[2][0].contains(said)
 }
