@@ -76,7 +76,7 @@ fn heard_charges(notice: Notice) -> List<(Text, Int)> {
   offenses = all_offenses()
   paragraphs.flat_map(paragraph => couplets(paragraph)).filter_map(couplet => {
     offense = try offenses.first_where(name => couplet.contains(name.lower_ascii()))
-    (copy offense, heard_price(couplet, offense))
+    (copy offense, heard_price(couplet, offense) else panic("this may be pence: {couplet}"))
   })
 }
 

@@ -152,7 +152,7 @@ test "the fine, read aloud, adds up from what the verse has cited" (seed: Int, m
 
     couplet = items[at].lines.join(" ")
     expect couplet.contains(citation.offense)
-    sum += heard_sum(couplet.replace(citation.offense, ""))
+    sum += heard_sum(couplet.replace(citation.offense, "")) else panic("it may be pence: {couplet}")
   }
 
   expect heard_sum(fine.paragraphs[2][0].lines[0]) == sum

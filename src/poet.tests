@@ -5,7 +5,7 @@ import ./helpers { Reply, all_offenses, answer_for }
 import ./ledger { Citation }
 import ./lexicon
 import ./money
-import ./reader { heard_price }
+import ./reader { heard_price, heard_sum }
 import ./notices
 import ./plot { Attempt, Defect, Ruling, Subplot }
 import ./page
@@ -99,6 +99,24 @@ test "every pattern that cites, strikes off or itemizes an offense says its pric
     couplet = poet.draft(pattern, phrased.citation(cited)) else panic("every pattern scans")
     expect heard_price(couplet.lines.join(" "), cited.offense) == cited.price
   }
+}
+
+// Returns every couplet that he could make of a pattern.
+fn all_couplets(pattern: Pattern, facts: [Fact]) -> List<Text> {
+  seconds = scanning_lines(pattern.form, 1, pattern.lines[1], facts)
+  scanning_lines(pattern.form, 0, pattern.lines[0], facts).flat_map(first => {
+    seconds.filter(second => lexicon.rhymes(first, second)).map(second => "{first} {second}")
+  })
+}
+
+test "every total is heard as itself, in whole pounds, however he words it" {
+  total = each(13..=690)
+  patterns = book.patterns.filter(pattern => pattern.passages.has("fine.total"))
+  expect patterns.all(pattern => pattern.form == :heroic)
+
+  couplets = patterns.flat_map(pattern => all_couplets(pattern, [phrased.total(total)]))
+  expect not couplets.is_empty()
+  expect couplets.filter(couplet => heard_sum(couplet) != total) == []
 }
 
 // The search would quietly pass over an alternative that limps or has no rhyme.

@@ -36,28 +36,47 @@ pub fn couplets(paragraph: [Text]) -> List<Text> {
   paragraph.chunks(2).map(pair => pair.join(" ").lower_ascii())
 }
 
-// Reads the sum that a line names, as a listener would. It shares nothing with src/money.stet.
-pub fn heard_sum(line: Str) -> Int {
+// Reads the sum that a line names, as a listener would, or returns none if it could be taken for
+// pounds and pence. It shares nothing with src/money.stet.
+pub fn heard_sum(line: Str) -> Int? {
   small = """
     one two three four five six seven eight nine ten eleven twelve thirteen fourteen fifteen sixteen
     seventeen eighteen nineteen
     """
   round = "twenty thirty forty fifty sixty seventy eighty ninety"
-  var sum = 0
+  var sum = 0, has_heard_pounds = false, may_be_pence = false
   for word in line.lower_ascii().split_in(ascii_set(" -,.:!?()\"")) {
+    if word.is_empty() { continue }
+
+    earlier = sum
     if small.words().list().find(word) is some(at) { sum += at + 1 }
     if round.words().list().find(word) is some(at) { sum += 10 * (at + 2) }
     if word == "hundred" { sum *= 100 }
+
+    // Once the pounds have been said, a number is pence unless the next word says otherwise.
+    if may_be_pence and sum == earlier and word is not "more" | "pound" | "pounds" { return none }
+    may_be_pence = has_heard_pounds and sum != earlier
+    if word is "pound" | "pounds" { has_heard_pounds = true }
   }
 
-  sum
+  if may_be_pence { none } else { sum }
+}
+
+test heard_sum {
+  "Three hundred and fifty-seven."                  => 357
+  "three hundred fifty-seven pounds"                => 357
+  "three hundred pounds, and fifty-seven more"      => 357
+  "three hundred pounds, and twelve pounds more"    => 312
+  "three hundred pounds and fifty-seven"            => none
+  "three hundred pounds, twelve"                    => none
+  "two hundred pounds and seven flat. I wish more." => none
 }
 
 // The only numbers in his citations that aren't money.
 const asides = ["from one to ninety-four", "thirty further", "ninety further", "that one for free"]
 
 // Returns what a couplet charges for an offense, which it has to name.
-pub fn heard_price(couplet: Str, offense: Str) -> Int {
+pub fn heard_price(couplet: Str, offense: Str) -> Int? {
   var rest = couplet.lower_ascii()
   expect rest.contains(offense.lower_ascii())
   rest = rest.replace(offense.lower_ascii(), "")
