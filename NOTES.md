@@ -1,14 +1,13 @@
 # Notes
 
 ## Open questions
-- May a total be said as "three hundred pounds and fifty-seven"? Most are, for the meter, and a
-  listener could take it for £300.57. "Three hundred fifty-seven" scans, but isn't British.
 - Should the last stanza name the aurora's present color? It says green, to echo the first.
 
 ## Rules that must always hold
 1. Every verse rhymes and scans when I read it aloud.
 2. My fine is the sum of the offenses that he cited and hasn't struck off, in the verse as well as
-   in the figures.
+   in the figures. The total that I hear is the one that's printed, and can't be taken for pounds
+   and pence.
 3. Every excuse that I give comes back as evidence, and he never quotes one that I didn't give.
 4. Whatever I answer, I get a warning, a clamping order, a witness statement and a fine, and by dawn
    he has summoned the Sun and looked for a way to let me stay.
@@ -28,6 +27,8 @@
 - An apology strikes off the latest offense that stands, unless he accepted one the hour before.
 - The itemized fine, at 4 a.m., is final. Later answers are "seen, and not cited".
 - The itemized fine retells the night, so it starts dry and swells, whatever his register.
+- The total is in whole pounds, and no bare number follows "pounds and". Where "three hundred and
+  fifty-seven" won't scan, he says "three hundred pounds, and fifty-seven more".
 - An excuse is quoted two hours later if the night lasts, and always at dawn. The forklift driver
   takes up the first excuse, and the summons quotes the latest.
 - The excuse and the apology on offer change every hour. Each spread reaches farther than the last.

@@ -23,11 +23,23 @@ pub fn phrasings(sum: Pounds) -> List<Text> {
   hundreds = "{units[sum / 100]} hundred"
   if sum % 100 == 0 { return ["{hundreds} pounds"] }
 
+  // A bare number after "pounds" would be heard as pence.
   rest = below_hundred(sum % 100)
-  ["{hundreds} and {rest}", "{hundreds} pounds and {rest}"]
+  unit = if sum % 100 == 1 { "pound" } else { "pounds" }
+  [
+    "{hundreds} and {rest}",
+    "{hundreds} pounds, and {rest} more",
+    "{hundreds} pounds, and {rest} {unit} more",
+  ]
 }
 
 expect phrasings(13) == ["thirteen", "thirteen pounds"]
 expect phrasings(45) == ["forty-five", "forty-five pounds"]
 expect phrasings(200) == ["two hundred pounds"]
-expect phrasings(370) == ["three hundred and seventy", "three hundred pounds and seventy"]
+expect phrasings(301).has("three hundred pounds, and one pound more")
+
+expect phrasings(370) == [
+  "three hundred and seventy",
+  "three hundred pounds, and seventy more",
+  "three hundred pounds, and seventy pounds more",
+]

@@ -91,10 +91,12 @@ You asked my pardon, and you have it still.
 Your {offense} I waive,
 and often think how nicely I forgave.
 
-# The length of the total picks the first line, and its last word picks the second.
+# The length of the total picks the first line, and its last word picks the second. Most totals end
+# in "more" and may fill their line, so each rhyme for "more" says that this was the total.
 == fine.total : heroic
-In sum, {total}[| flat].
-| Which makes {total}[| flat].
+{Total}.
+| In sum, {total}.
+| Which makes {total}.
 | The damage is {total}[| flat].
 | In all, that makes {total}[| flat].
 | The total, then, is {total}[| flat].
@@ -111,14 +113,13 @@ I'll take it up, at daybreak, with the Sun.
 | Please quote your reference. (I've put down "Heaven".)
 | Take all the time you need. I'd like to wait.
 | I never saw a night so very fine.
-| To pay in person, please come round again.
-| It is the kind of file I tend to shelve.
 | It is the finest fine I've ever seen.
-| For one night's sky, I think that that is plenty.
-| I've never felt so accurate, or dirty.
-| It's less than I have had from something sporty.
-| For all that glory, I would call it thrifty.
-| For something made of light, it's rather weighty.
 | I rule it off, and I remove my hat.
 | And who'd have thought the sky would come to that?
 | You may appeal. I hope you have the grounds.
+| I've never had to total light before.
+| The total's on a roll that's reached the floor.
+| I'll keep that total by me, in a drawer.
+| The Chairman, when I rang the total, swore.
+| Behold the total! Let the forklift roar!
+| And that's the total. What is money for?

@@ -177,10 +177,10 @@ WORKED YIELD ~you'll
 # The fine
 AC.cu.rate a.GREED a.LIVE ap.PEAL ap.PEND a.TONES at.TEND BALL.~points BLA.zoned BLESS BLOT BREATH
 CAR.ry CHEAP DAY.~break DEATH DEBT.or DEED DEEP DIRT.y ~dis.o.BE.dience ECH.o FELT FIN.est FIN.gers
-for.GAVE GOES HELP IN.fi.nite ju.LY KNEEL LESS MAKES NIGHT'S OTH.ers OWE PAL.try PAR.don PLEN.ty
-pre.SENTS PROVED RATE REF.er.ence re.MIT RHYL SAD SALE SCALE SHELVE SHIPS SHOOK SKY'S SOFT SPHERES
-SPORT.y STAND STICKS STIFF sub.LIME SUMS SUN.dry TEND THRIFT.y TO.tal to.WARD TROY ~un.der.LINED
-WAIT WAIVE WEIGH WEIGHT.y ~who'd
+for.GAVE GOES HELP IN.fi.nite ju.LY KNEEL LESS MAKES MON.ey NIGHT'S OTH.ers OWE PAL.try PAR.don
+PLEN.ty pre.SENTS PROVED RATE REF.er.ence re.MIT RHYL SAD SALE SCALE SHELVE SHIPS SHOOK SKY'S SOFT
+SPHERES SPORT.y STAND STICKS STIFF sub.LIME SUMS SUN.dry TEND THRIFT.y TO.tal TO.tal's to.WARD TROY
+~un.der.LINED WAIT WAIVE WEIGH WEIGHT.y ~who'd
 
 # The summons
 AN.swered ap.PEAR a.RISE BED BIRTH BLACK BOOKS CIV.il.ly com.PEL con.SID.ers COUN.ty DAD DAWN DAWNS
