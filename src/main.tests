@@ -27,6 +27,16 @@ test "the case file repeats every notice, word for word" with scenarios {
   })
 }
 
+test "a red curtain is called back as red, on the screen and in the kept case" with scenarios {
+  with_tool(() => {
+    run = run_command("--seed 14 --keep case.txt", input: "red\n1\n2\n4\n1\n2\n4\n4\n")
+    for text in [run.stdout, read_file("case.txt") else panic("the case wasn't kept")] {
+      ending = text.cut_text("END OF SHIFT").1 else panic("the shift didn't end")
+      expect ending.contains(" red ") and not ending.contains("green")
+    }
+  })
+}
+
 type Typed = reply(Reply) | nonsense
 type Ending = end_of_input | quit | dawn
 type Session = List<Typed> where it.size <= 10

@@ -1,5 +1,6 @@
-import ./aurora { Move }
+import ./aurora { Color, Move }
 import ./helpers { Reply, all_offenses, answer_for }
+import ./lexicon
 import ./menu
 import ./reader { Notice, couplets, heard_price, heard_sum, read_notice, rows_of }
 
@@ -199,4 +200,26 @@ test "he says the total in whole pounds" {
   notice = read_notice(typed(seed, answers).served[6])
   expect notice.rows.last() == ("Fine to date", "£{fine}")
   expect itemized_fine(notice)[2][0].contains(said)
+}
+
+test "his last stanza calls for the curtain by the color that it is" {
+  (seed, answers, color) = each(
+    (14, "4 4 4 4 4 4 1 2", "green"),
+    (275, "1 4 3 3 1 1 3 2", "blue"),
+    (23, "3 2 2 4 4 2 2 2", "blue"),
+    (58, "3 4 1 4 1 2 2 1", "mauve"),
+    (215, "2 2 2 2 2 1 3 2", "mauve"),
+    (14, "red 1 2 4 1 2 4 4", "red"),
+    (14, "red 1 2 4 1 2 4 purple", "mauve"),
+    (14, "red 1 2 4 1 2 4 green", "green"),
+  )
+  expect_called_back(typed(seed, answers), color)
+}
+
+fn expect_called_back(shift: Night, color: Str) {
+  stanza = read_notice(shift.served[8]).parts.last()?.paragraphs.last() else panic("no verse")
+  call = stanza.join(" ")
+  expect Color.all.map(other => other.name).filter(name => lexicon.words(call).has(name)) == [color]
+  expect ["owner", "curtain", "Row Fourteen"].all(echo => call.contains(echo))
+  expect shift.served[0].contains("Will the owner of the curtain, green, obstructing Row Fourteen")
 }
