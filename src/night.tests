@@ -2,7 +2,7 @@ import ./aurora { Color, Move }
 import ./helpers { Reply, all_offenses, answer_for }
 import ./lexicon
 import ./menu
-import ./reader { Notice, couplets, heard_price, heard_sum, read_notice, rows_of }
+import ./reader { Notice, couplets, heard_colors, heard_price, heard_sum, read_notice, rows_of }
 
 fn played(seed: Int, moves: [Move]) -> Night {
   var shift = Night(seed)
@@ -214,6 +214,22 @@ test "his last stanza calls for the curtain by the color that it is" {
     (14, "red 1 2 4 1 2 4 green", "green"),
   )
   expect_called_back(typed(seed, answers), color)
+}
+
+test "he never says that the aurora is a color that it isn't" (seed: Int, replies: [Reply; 8]) {
+  shift = answered(seed, replies)
+  var showing = Color.green
+  for hour, text in shift.served {
+    var just_left: Color? = none
+    if hour > 0 and shift.case.turns[hour - 1].answer is :color(color) {
+      just_left = replace(edit showing, color)
+    }
+
+    verse = read_notice(text).parts.flat_map(part => part.paragraphs).map(lines => lines.join(" "))
+    expect heard_colors(verse.join(" "), just_left).filter(color => color != showing) == []
+  }
+
+  expect_called_back(shift, showing.name)
 }
 
 fn expect_called_back(shift: Night, color: Str) {

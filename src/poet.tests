@@ -5,7 +5,7 @@ import ./helpers { Reply, all_offenses, answer_for }
 import ./ledger { Citation }
 import ./lexicon
 import ./money
-import ./reader { heard_price, heard_sum }
+import ./reader { heard_colors, heard_price, heard_sum }
 import ./notices
 import ./plot { Attempt, Defect, Ruling, Subplot }
 import ./page
@@ -303,6 +303,26 @@ test "whichever pattern he picks, the case bears out his counts" (seed: Int, rep
       }
     }
   }
+}
+
+// Returns the color that the aurora always is when he writes this passage, if there is one.
+fn certain_color(passage: Str) -> Color? {
+  if passage == "announcement.call" { return :green }
+  Color.from_name(try passage.strip_prefix("color."))
+}
+
+test "a pattern's own words give the aurora a color only where it can be no other" {
+  var presumptions = List<Text>()
+  for pattern in book.patterns {
+    for wording in pattern.lines.flat_map(wordings => wordings) {
+      named = heard_colors(wording.replace("\{was}", "red"), just_left: :red)
+      if named.any(color => pattern.passages.any(passage => certain_color(passage) != color)) {
+        presumptions.push(wording)
+      }
+    }
+  }
+
+  expect presumptions == []
 }
 
 // A passage has `own` patterns to itself, and `shared` more that its `rivals` may get to first.

@@ -1,4 +1,7 @@
 // Reads a printed notice back, as a player would, from its text alone.
+import ./aurora { Color }
+import ./helpers { all_offenses }
+import ./lexicon
 
 // A line that was turned over is whole again.
 pub data Part { title: Text, paragraphs: List<List<Text>> }
@@ -83,3 +86,34 @@ pub fn heard_price(couplet: Str, offense: Str) -> Int? {
   for aside in asides { rest = rest.replace(aside, "") }
   heard_sum(rest)
 }
+
+// The only colors in his verse that belong to something other than the aurora.
+const scenery = [
+  "the yellow copy",
+  "retain the pink and blue",
+  "dwindled yellow",
+  "the yellow sheet",
+  "pallets were gleaming in purple and gold",
+  "the lighting must be white",
+]
+
+// How he leads up to a color that the aurora has just left.
+const looking_back = ["used to you as", "down as", "amended it to", "was fond of", "and then it's"]
+
+// Returns the colors that some verse says the aurora is now, by any of their names. An offense
+// only says what it once did.
+pub fn heard_colors(verse: Str, just_left: Color? = none) -> List<Color> {
+  var spoken = lexicon.words(verse).join(" ")
+  for offense in all_offenses() { spoken = spoken.replace(offense, "") }
+  for phrase in scenery { spoken = spoken.replace(phrase, "") }
+  if just_left is some(was) {
+    for phrase in looking_back { spoken = spoken.replace("{phrase} {was.name}", "") }
+  }
+
+  names = spoken.replace("purple", "mauve").replace("violet", "mauve").replace("yellow", "gold")
+  Color.all.filter(color => names.words().any(word => word == color.name or word == color.hue))
+}
+
+expect heard_colors("O river of crimson, in purple!") == [:red, :mauve]
+expect heard_colors("You are down as blue. You're manifestly red.", just_left: :blue) == [:red]
+expect heard_colors("You are down as red. You're manifestly blue.", just_left: :blue).has(:blue)
