@@ -1,10 +1,10 @@
 # Notes
 
 ## Open questions
-- Should the last stanza name the aurora's present color? It says green, to echo the first.
+None.
 
 ## Rules that must always hold
-1. Every verse rhymes and scans when I read it aloud.
+1. Every verse rhymes and scans when I read it aloud, whatever my total and my color.
 2. My fine is the sum of the offenses that he cited and hasn't struck off, in the verse as well as
    in the figures. The total that I hear is the one that's printed, and can't be taken for pounds
    and pence.
@@ -15,6 +15,7 @@
    night.
 6. The same seed and answers give me the same night, and another seed gives me another.
 7. The case that I keep has every notice, word for word.
+8. He never says that I'm now a color that I'm not.
 
 ## Other rules
 - His accent is British, and decides what rhymes and scans: "been" rhymes with "Fourteen", and
@@ -34,6 +35,8 @@
 - The excuse and the apology on offer change every hour. Each spread reaches farther than the last.
 - The colors are green, red, blue, pink, gold, white and mauve. Purple and violet count as mauve,
   and yellow as gold. The aurora can't change to the color that it is.
+- The ten o'clock announcement says green. The last stanza echoes it, with its owner, its curtain
+  and Row Fourteen, and gives the plain name of the aurora's color after the last answer.
 - Spreading raises his register fastest, then changing color, then appealing or apologizing.
 - The subplot ends one way if the answer in its last hour is an appeal or an apology, and another
   way otherwise.

@@ -162,7 +162,7 @@ We've never had such spaces here.
 I used to like that. Can't think why.
 
 == farewell.call : elegy
-And will the owner of the green
-and lately folded curtain, please,
+And will the owner of the clean
+and folded {color} silk curtain, please,
 at any time, exempt from fees,
 return it here, to Row Fourteen.
