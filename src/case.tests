@@ -41,3 +41,12 @@ test "an excuse or an apology is on offer for one hour only" (seed: Int) {
   move = each(Move.appeal, Move.apologize)
   expect after(seed, []).offer(move) != after(seed, [:spread]).offer(move)
 }
+
+test "over many seeds, each of a night's ten citations takes every price in the tariff" {
+  nights = List.filled_by(600, seed => after(seed, [Move.spread; 6]))
+  for at in 0..10 {
+    expect Set.of(nights.map(played => played.ledger.citations[at].price)) == Set.of(tariff)
+  }
+
+  expect tariff.min() == 13 and tariff.max() == 69
+}

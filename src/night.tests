@@ -239,3 +239,8 @@ fn expect_called_back(shift: Night, color: Str) {
   expect ["owner", "curtain", "Row Fourteen"].all(echo => call.contains(echo))
   expect shift.served[0].contains("Will the owner of the curtain, green, obstructing Row Fourteen")
 }
+
+test "a seed sets its prices" {
+  prices = typed(14, "4 4 4 4 4 4").case.ledger.citations.map(citation => citation.price)
+  expect prices == [65, 22, 20, 45, 25, 15, 40, 55, 19, 51]
+}
