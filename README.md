@@ -26,7 +26,8 @@ subplots. Your answers decide how the subplot ends, and which kind of regulation
 - *What an answer costs.* The case opens with two offenses. Each of the first six answers is cited
   at a price from the tariff, unless it's an apology and he didn't accept one the hour before. That
   strikes off the latest standing offense, and leaves the other citations as they were. The clamping
-  order and the subplot add one offense each, and nothing else changes the ledger.
+  order and the subplot add one offense each, and nothing else changes the ledger. Which of the
+  tariff's prices he picks is only tested.
 - *The fine* is the sum of the citations that stand, is from £13 to £690, and doesn't change after
   the sixth answer. Putting it into words and printed figures is only tested.
 - *Meter.* A line passes the check just if it has the right number of syllables, no longer word's
@@ -68,6 +69,12 @@ These proofs begin once an answer has reached the case. That it's the one you ty
 - Every pattern that gives a price says the right one, for the whole tariff. In generated nights, an
   account that's kept from the verse alone agrees with each printed figure, each "Fine to date", the
   itemized fine and the back page.
+- Every total from £13 to £690, in every couplet that he can make of it, is heard as that sum, and
+  not as pounds and pence. Over 600 seeds, each of a night's ten citations takes every price in the
+  tariff.
+- In generated nights he never gives the aurora a color that it isn't, and his last stanza names the
+  one that it is. No pattern has a fixed color for it where it could be another. These tests know
+  the colors by the names that he and the player use, and are told which phrases are about scenery.
 - In generated nights, each citation and remark, and the close of the clamping order and of the
   witness statement, comes from the patterns for its hour's register. Whether those sound grander is
   left to the ear, and the other passages have one voice.
@@ -91,4 +98,6 @@ All of the rhyme and meter checks trust the pronunciations in words/, which were
 
 The patterns are in verse/, and the top of src/book.stet explains how they're written. Add any new
 word to words/stresses.txt, and to words/rhymes.txt if it ends a line. The tests name each line that
-limps or has no rhyme. If you change which passages he writes when, run slow/every_night.stet too.
+limps or has no rhyme. Write the aurora's color as `{color}`, and list any other thing's under
+`scenery` in src/reader.tests. If you change which passages he writes when, run
+slow/every_night.stet too.
