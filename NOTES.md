@@ -1,21 +1,28 @@
 # Notes
 
 ## Open questions
-None.
+- Should the old verse know that we've met? A few old jokes speak as if it were our first night, such
+  as "I have not been bowed to, that I can recall, by sky before", and from the seventh night a
+  subplot's people come back as strangers. They take their turn like any other, since he has to
+  pick what he has used least. None of them recalls a fine, color, excuse or regulation.
 
 ## Rules that must always hold
 1. Every verse rhymes and scans when I read it aloud, whatever my total and my color.
 2. My fine is the sum of the offenses that he cited and hasn't struck off, in the verse as well as
    in the figures. The total that I hear is the one that's printed, and can't be taken for pounds
    and pence.
-3. Every excuse that I give comes back as evidence, and he never quotes one that I didn't give.
+3. Every excuse that I give comes back as evidence that night, and he never quotes one that I didn't
+   give.
 4. Whatever I answer, I get a warning, a clamping order, a witness statement and a fine, and by dawn
    he has summoned the Sun and looked for a way to let me stay.
-5. His register only ever grows grander, hour by hour, and he never tells the same joke twice in a
-   night.
-6. The same seed and answers give me the same night, and another seed gives me another.
+5. Within a night, his register only ever grows grander, and he never tells the same joke twice.
+6. The same seed, answers and cabinet give me the same night, and another seed gives me another.
 7. The case that I keep has every notice, word for word.
 8. He never says that I'm now a color that I'm not.
+9. He remembers just what happened. I owe the sum of my nights' fines, each counted once, and he
+   recalls no fine, color, excuse or regulation that wasn't mine.
+10. A night comes out word for word the same, however often I adjourn it.
+11. Nothing in the cabinet is ever overwritten or removed.
 
 ## Other rules
 - His accent is British, and decides what rhymes and scans: "been" rhymes with "Fourteen", and
@@ -41,12 +48,38 @@ None.
 - The subplot ends one way if the answer in its last hour is an appeal or an apology, and another
   way otherwise.
 - The aurora is always allowed to stay. The regulation suits its most frequent move, and a tie goes
-  to the later one.
+  to the later one. Of that move's two regulations he takes the one that he didn't use last, however
+  many nights ago that was. If he has used neither, the seed picks.
 - A line that he doesn't understand gets a hint, and doesn't use up the hour.
-- The case prints on the screen, unless `--keep` names a file.
-- Quitting, or the end of the input, adjourns the case, which is still printed or saved. So does a
-  failure of the input or the output. Ctrl-C, or another signal, abandons the night, even with
-  `--keep`. `quit` is the way to keep it.
+- The case prints on the screen, unless `--keep` names a file or `--cabinet` a folder.
+- Quitting, or the end of the input, adjourns the case, which is still printed, saved or filed. So
+  does a failure of the input or the output. Ctrl-C, or another signal, abandons the sitting, even
+  with `--keep` or `--cabinet`. `quit` is the way to keep it.
 - `--keep` never overwrites: a file that exists is refused before the night begins. If saving fails
   at the end, the case is printed. Both exit with 1, as lost input or output does. A bad option
   exits with 2.
+
+### With a cabinet
+- The first night has the notices that it would have without one. Later nights give their number
+  under the case number, and keep the first night's depot, attendant and forklift driver.
+- On a later night the aurora starts green, and he starts plain. After the opening couplet he's
+  embarrassed, and recalls the previous night's fine, parting color and regulation, and why that
+  has lapsed. He calls it "last night", whatever the date.
+- From the second night the back page lists each earlier night's fine and regulation, and then
+  "Owing in all". That includes tonight's fine, or as much as there is of an adjourned one.
+- An excuse from an earlier night is marked "(heard before)" on the menu. He says that he has heard
+  it instead of rebutting it, and the back page gives the night that it was first given on.
+- He takes a subplot, second offense, clamping attempt or stanza that earlier nights have used
+  least. Where a stanza has a choice of lines, he takes the rhymes that he has used least. The seed
+  settles ties, and gives the prices, menus and running order that it would without a cabinet.
+- A night is an earlier one only once it has reached dawn. Until then each sitting takes it up, with
+  its heading and latest notice. A `--seed` other than its own is refused, with exit 2.
+- Each sitting leaves two files, even if it took no answer: his record, and then the case. If either
+  can't be saved, the case is printed, with exit 1, and `--keep` still gets its copy. The sitting
+  counts if its record was saved.
+- Of two sittings that begin from the same point, the first to end is filed. The other's case is
+  printed, with exit 1, and it doesn't count.
+- He needs the record of each night's last sitting, and nothing else, so the cases may be edited or
+  taken away. If such a record is missing, unreadable, changed, renamed or from another cabinet, he
+  refuses before any verse, with exit 1. If all of the latest sitting's files are taken away, he
+  can't tell, and goes on from the one before.
