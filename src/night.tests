@@ -1,3 +1,4 @@
+import crc
 import ./aurora { Color, Move }
 import ./helpers { Reply, all_offenses, answer_for }
 import ./lexicon
@@ -243,4 +244,16 @@ fn expect_called_back(shift: Night, color: Str) {
 test "a seed sets its prices" {
   prices = typed(14, "4 4 4 4 4 4").case.ledger.citations.map(citation => citation.price)
   expect prices == [65, 22, 20, 45, 25, 15, 40, 55, 19, 51]
+}
+
+// The checksum is of what the program printed before it had a cabinet. It has to be taken afresh
+// whenever a first night's verse is meant to change.
+test "a night without a cabinet is word for word what it always was" {
+  var checksum: u32 = 0
+  for seed in 0..200 {
+    moves = List.filled_by(8, hour => Move.all[((seed * 2_654_435_761) >> (2 * hour + 8)) % 4])
+    checksum = crc.crc32(checksum, played(seed, moves).case_file())
+  }
+
+  expect checksum == 2_229_114_211
 }
