@@ -3,6 +3,7 @@
 import random
 import ./aurora { Answer, Color, Excuse, Move, Place }
 import ./ledger { Citation, Hour, Ledger, Price }
+import ./memory { Memory }
 import ./plot { Paper, Plot, Ruling, answer_count }
 
 // The itemized fine is served at this hour, and after it he cites and strikes off nothing.
@@ -26,6 +27,7 @@ pub table Register | rank: Int {
 }
 
 pub type Case {
+  pub readonly past: Memory,
   pub readonly plot: Plot,
   pub readonly turns: List<Turn>,
   pub readonly ledger: Ledger,
@@ -72,23 +74,26 @@ spec fn is_charge(citation: Citation, hour: Int, offense: Str) -> Bool {
     and tariff.has(citation.price)
 }
 
-pub fn Case.new(take rng: random.Rng) -> Case {
+pub fn Case.new(take rng: random.Rng, take past: Memory = Memory {}) -> Case {
   // The case opens with two offenses.
   claim result.turns.is_empty() and result.ledger.citations.size == 2
   claim is_charge(result.ledger.citations[0], 0, plot.first_offense)
   claim is_charge(result.ledger.citations[1], 0, result.plot.defect.offense)
 
-  drawn = plot.draw(edit rng)
+  drawn = plot.draw(edit rng, past)
   var opened = Ledger()
   _ = opened.cite(0, plot.first_offense, draw_price(edit rng))
   _ = opened.cite(0, drawn.defect.offense, draw_price(edit rng))
-  Case { plot: drawn, turns: [], ledger: opened, glow: 0, rng }
+  Case { past, plot: drawn, turns: [], ledger: opened, glow: 0, rng }
 }
 
 pub fn Case.hour(self) -> Hour { @turns.size }
 pub fn Case.is_closed(self) -> Bool { @turns.size == answer_count }
 pub fn Case.paper(self) -> Paper { @plot.papers[@hour()] }
 pub fn Case.count(self, move: Move) -> Int { @turns.count(turn => turn.answer.move() == move) }
+
+// Returns tonight's fine so far, and those of all the earlier nights.
+pub fn Case.owing(self) -> Int { @past.arrears() + @ledger.fine }
 
 // Returns the move that the aurora has made most often, and of those that tie, the latest.
 pub fn Case.habit(self) -> Move? {

@@ -2,6 +2,7 @@
 import random
 import ./aurora { Answer }
 import ./case { Case }
+import ./memory { EarlierNight, Memory }
 import ./notices
 import ./page
 import ./poet { Poet }
@@ -9,9 +10,9 @@ import ./poet { Poet }
 pub type Night { seed: Int, pub readonly case: Case, poet: Poet, pub readonly served: List<Text> }
   claim @served.size == @case.turns.size + 1
 
-// A night uses no port, so it depends on nothing but its seed and its answers.
-pub fn Night.new(seed: Int) -> Night uses nothing {
-  opened = Case(random.stream(seed, 0))
+// A night uses no port, so it depends on nothing but its seed, its answers and the nights before.
+pub fn Night.new(seed: Int, take past: Memory = Memory {}) -> Night uses nothing {
+  opened = Case(random.stream(seed, 0), past)
   var attendant = Poet(random.stream(seed, 1))
   announcement = page.notice(opened, notices.write(edit attendant, opened))
   Night { seed, case: opened, poet: attendant, served: [announcement] }
@@ -39,4 +40,15 @@ pub fn Night.case_file(self) -> Text uses nothing {
     == page.cover(@case, @seed) + "\n" + @served.join("\n") + "\n" + page.schedules(@case)
 
   "{@correspondence()}\n{page.schedules(@case)}"
+}
+
+// Returns what he'll remember of this night, or none before dawn.
+pub fn Night.remembered(self) -> EarlierNight? {
+  EarlierNight {
+    depot: @case.plot.depot,
+    attendant: @case.plot.attendant,
+    driver: @case.plot.driver,
+    fine: @case.ledger.fine,
+    ruling: try @case.ruling(),
+  }
 }

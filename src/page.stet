@@ -102,12 +102,23 @@ pub fn notice(case: Case, sections: [Section]) -> Text {
 }
 
 pub fn cover(case: Case, seed: Int) -> Text {
-  """
+  title = """
     NOTICE TO THE AURORA
     {case.plot.depot} Depot v. the Northern Lights
     Case no. {seed}. Night attendant: {case.plot.attendant}.
 
     """
+  if case.past.nights.is_empty() { return title }
+  "{title}Night {case.past.tonight()} of the correspondence.\n"
+}
+
+fn arrears(case: Case) -> Text {
+  var text = banner("Arrears")
+  for at, night in case.past.nights {
+    text.add(account_row("Night {at + 1} ".pad_end(10) + night.ruling.grounds, "£{night.fine}"))
+  }
+
+  text + account_row("Owing in all", "£{case.owing()}")
 }
 
 // The back page of the case file, which lists the evidence and the whole account.
@@ -127,6 +138,8 @@ pub fn schedules(case: Case) -> Text {
   }
 
   text.add(account_row("Total", "£{case.ledger.fine}"))
+  if not case.past.nights.is_empty() { text.add("\n" + arrears(case)) }
+
   status = match case.ruling() {
     some(ruling) => "The aurora may stay, {ruling.grounds}.\nPayable in person, any clear night."
     none => "Adjourned."

@@ -2,6 +2,7 @@
 // aurora will have to offer.
 import random
 import ./aurora { Apology, Color, Excuse, Move, Place }
+import ./memory { Memory }
 
 // The aurora answers once an hour, from eleven o'clock until six.
 pub const answer_count = 8
@@ -110,7 +111,7 @@ fn shuffled_rulings(edit rng: random.Rng) -> List<Ruling> {
   rulings
 }
 
-pub fn draw(edit rng: random.Rng) -> Plot {
+pub fn draw(edit rng: random.Rng, past: Memory = Memory {}) -> Plot {
   claim result.papers.size == answer_count + 1
   claim is_running_order(result.papers)
   claim every ruling: Ruling { result.rulings.has(ruling) }
@@ -120,10 +121,17 @@ pub fn draw(edit rng: random.Rng) -> Plot {
     places.push(pick(edit rng, Place.all.filter(place => place.reach == reach)))
   }
 
+  // A cast is drawn even if he has one already, so that the seed settles the rest as it always
+  // does.
+  depot = pick(edit rng, depots)
+  attendant = pick(edit rng, attendants)
+  driver = pick(edit rng, drivers)
+  first = past.nights.first()
+
   Plot {
-    depot: pick(edit rng, depots),
-    attendant: pick(edit rng, attendants),
-    driver: pick(edit rng, drivers),
+    depot: first?.depot else depot,
+    attendant: first?.attendant else attendant,
+    driver: first?.driver else driver,
     defect: pick(edit rng, Defect.all),
     attempt: pick(edit rng, Attempt.all),
     subplot: pick(edit rng, Subplot.all),
