@@ -114,8 +114,13 @@ pub fn Case.ruling(self) -> Ruling? {
     every move: Move { @count(move) <= @count(ruling.habit) }
   }
 
+  // It's never the one that he last used for that habit.
+  claim if result is some(ruling) { @past.last_ruling(ruling.habit) != ruling }
+
   if not @is_closed() { return none }
-  @plot.rulings.first_where(ruling => @habit() == ruling.habit)
+  habit = try @habit()
+  lapsed = @past.last_ruling(habit)
+  @plot.rulings.first_where(ruling => ruling.habit == habit and lapsed != ruling)
 }
 
 // Returns the colors that the aurora has changed to, in order.

@@ -1,8 +1,18 @@
 // What the attendant remembers of the nights that have reached dawn.
+import ./aurora { Move }
 import ./money { Pounds }
-import ./plot { Ruling }
+import ./plot { Attempt, Defect, Ruling, Subplot }
 
-pub data EarlierNight { depot: Text, attendant: Text, driver: Text, fine: Pounds, ruling: Ruling }
+pub data EarlierNight {
+  depot: Text,
+  attendant: Text,
+  driver: Text,
+  defect: Defect,
+  attempt: Attempt,
+  subplot: Subplot,
+  fine: Pounds,
+  ruling: Ruling,
+}
 
 // The first night comes first. Without a cabinet there are none.
 pub data Memory { nights: List<EarlierNight> = [] }
@@ -11,3 +21,17 @@ pub data Memory { nights: List<EarlierNight> = [] }
 pub fn Memory.tonight(self) -> Int { @nights.size + 1 }
 
 pub fn Memory.arrears(self) -> Int { @nights.sum(night => Int(night.fine)) }
+
+// Returns the regulation that he last used for this habit, however long ago.
+pub fn Memory.last_ruling(self, habit: Move) -> Ruling? {
+  @nights.last_where(night => night.ruling.habit == habit)?.ruling
+}
+
+// Returns the choices that have been used least, in the order given. So if they all tie, as they do
+// without a cabinet, the seed picks among them just as it would among the choices.
+pub fn least_used<T: Copy>(choices: [T], uses: fn(T) -> Int) -> List<T> {
+  fewest = choices.map(choice => uses(choice)).min()
+  choices.filter(choice => uses(choice) == fewest)
+}
+
+expect least_used([3, 10, 4, 20], number => number % 10) == [10, 20]

@@ -92,3 +92,57 @@ test "an adjourned night owes its fine so far, and isn't remembered" {
   expect rows_of(second.case_file()).last() == ("Owing in all", "£534")
   expect second.remembered() is none
 }
+
+// Says that each item was, at its turn, one of the `choices` that had been used least.
+fn is_rotation<T: Equal + Copy>(used: [T], choices: [T]) -> Bool {
+  every at in 0..used.size {
+    choices.all(
+      other => used[..at].count(item => item == used[at]) <= used[..at].count(item => item == other)
+    )
+  }
+}
+
+test "subplots, second offenses and clamping attempts each take their turn" (seeds: [Int; 13]) {
+  plots = played(seeds.map(seed => Visit { seed, replies: [Reply.spread; 8] }))
+    .map(shift => copy shift.case.plot)
+  expect is_rotation(plots.map(plot => plot.subplot), Subplot.all)
+  expect is_rotation(plots.map(plot => plot.defect), Defect.all)
+  expect is_rotation(plots.map(plot => plot.attempt), Attempt.all)
+}
+
+test "the seed settles a tie, among all that the first night didn't use" {
+  first = typed([(14, spreading)])
+  plots = List.filled_by(60, seed => next_night(first, seed).case.plot)
+  expect Set.of(plots.map(plot => plot.subplot)) == Set.of(Subplot.all.filter(it => it != :machine))
+  expect Set.of(plots.map(plot => plot.defect)) == Set.of(Defect.all.filter(it => it != :lines))
+  expect Set.of(plots.map(plot => plot.attempt)) == Set.of(Attempt.all.filter(it => it != :foot))
+}
+
+test "the seed gives the prices, answers and running order that it would alone" (visits: Visits) {
+  for at, shift in played(visits) {
+    alone = played(visits[at..=at])[0].case
+    expect shift.case.plot.papers == alone.plot.papers
+    expect shift.case.turns.map(turn => turn.answer) == alone.turns.map(turn => turn.answer)
+    expect shift.case.ledger.citations.map(citation => citation.price)
+      == alone.ledger.citations.map(citation => citation.price)
+  }
+}
+
+const appealing = "1 1 1 1 1 1 1 1"
+
+test "he alternates a habit's regulations, whatever other nights come between" (seeds: [Int; 4]) {
+  nights = typed([
+    (14, appealing),
+    (seeds[0], appealing),
+    (seeds[1], appealing),
+    (seeds[2], spreading),
+    (seeds[3], appealing),
+  ])
+  expect [0, 1, 2, 4].map(at => printed_grounds(nights[at]))
+    == ["until its appeal is heard", "as evidence", "until its appeal is heard", "as evidence"]
+}
+
+test "the regulation for a habit that's new to him is the seed's" (seed: Int) {
+  expect printed_grounds(typed([(14, appealing), (seed, spreading)])[1])
+    == printed_grounds(typed([(seed, spreading)])[0])
+}

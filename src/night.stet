@@ -48,6 +48,9 @@ pub fn Night.remembered(self) -> EarlierNight? {
     depot: @case.plot.depot,
     attendant: @case.plot.attendant,
     driver: @case.plot.driver,
+    defect: @case.plot.defect,
+    attempt: @case.plot.attempt,
+    subplot: @case.plot.subplot,
     fine: @case.ledger.fine,
     ruling: try @case.ruling(),
   }

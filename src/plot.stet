@@ -2,7 +2,7 @@
 // aurora will have to offer.
 import random
 import ./aurora { Apology, Color, Excuse, Move, Place }
-import ./memory { Memory }
+import ./memory { EarlierNight, Memory }
 
 // The aurora answers once an hour, from eleven o'clock until six.
 pub const answer_count = 8
@@ -84,6 +84,19 @@ fn pick<T: Copy>(edit rng: random.Rng, items: [T]) -> T {
   rng.choice(items) else panic("there's always something to pick")
 }
 
+// Picks one of the items that earlier nights have used least often.
+fn pick_fresh<T: Copy + Equal>(
+  edit rng: random.Rng,
+  items: [T],
+  past: Memory,
+  used_in: fn(EarlierNight) -> T,
+) -> T {
+  pick(
+    edit rng,
+    memory.least_used(items, item => past.nights.count(night => used_in(night) == item)),
+  )
+}
+
 // Every paper has an hour of its own, the subplot begins before it ends, and the night ends with
 // the fine, the Sun and the rule book.
 pub spec fn is_running_order(papers: [Paper]) -> Bool {
@@ -121,8 +134,7 @@ pub fn draw(edit rng: random.Rng, past: Memory = Memory {}) -> Plot {
     places.push(pick(edit rng, Place.all.filter(place => place.reach == reach)))
   }
 
-  // A cast is drawn even if he has one already, so that the seed settles the rest as it always
-  // does.
+  // A cast is drawn even if he has one, so that the seed settles the rest as it always does.
   depot = pick(edit rng, depots)
   attendant = pick(edit rng, attendants)
   driver = pick(edit rng, drivers)
@@ -132,9 +144,9 @@ pub fn draw(edit rng: random.Rng, past: Memory = Memory {}) -> Plot {
     depot: first?.depot else depot,
     attendant: first?.attendant else attendant,
     driver: first?.driver else driver,
-    defect: pick(edit rng, Defect.all),
-    attempt: pick(edit rng, Attempt.all),
-    subplot: pick(edit rng, Subplot.all),
+    defect: pick_fresh(edit rng, Defect.all, past, night => night.defect),
+    attempt: pick_fresh(edit rng, Attempt.all, past, night => night.attempt),
+    subplot: pick_fresh(edit rng, Subplot.all, past, night => night.subplot),
     papers: running_order(edit rng),
     rulings: shuffled_rulings(edit rng),
     excuses: rng.sample(Excuse.all, answer_count),
