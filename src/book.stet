@@ -7,10 +7,23 @@
 //   {color} or {Color}            is a blank, to be filled from the case
 //
 // Alternatives needn't all go together, since the poet looks for ones that rhyme and scan.
+import crc
+import ./lexicon
 import ./stanza { Form }
 
 // Each of a pattern's lines is a list of the ways to word it. Their blanks are still empty.
 pub data Pattern { passages: List<Text>, form: Form, lines: List<List<Text>> }
+
+// What he knows a pattern by from night to night, or one of the endings that a line of it can have.
+// It's made from the words, so adding verse to the book doesn't upset what he remembers.
+pub type Joke = u32
+
+pub fn Pattern.joke(self) -> Joke { crc.crc32(0, @lines[0][0]) }
+
+// Wordings that end in the same word are the same joke, with a small change.
+pub fn Pattern.ending_joke(self, line: Str) -> Joke {
+  crc.crc32(@joke(), lexicon.words(line).last() else panic("a line of verse has words"))
+}
 
 const files: [(Str, Str)] = embed "../verse/"
 pub const patterns: List<Pattern> = files.flat_map(((_, text)) => parse(text))

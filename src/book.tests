@@ -13,3 +13,7 @@ test "a passage holds patterns, whose lines hold alternatives" {
 test "every pattern has as many lines as its form" {
   expect patterns.filter(pattern => pattern.lines.size != pattern.form.line_count()) == []
 }
+
+test "he can tell every pattern from every other" {
+  expect Set.of(patterns.map(pattern => pattern.joke())).size == patterns.size
+}

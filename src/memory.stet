@@ -1,5 +1,6 @@
 // What the attendant remembers of the nights that have reached dawn.
 import ./aurora { Move }
+import ./book { Joke }
 import ./money { Pounds }
 import ./plot { Attempt, Defect, Ruling, Subplot }
 
@@ -12,6 +13,7 @@ pub data EarlierNight {
   subplot: Subplot,
   fine: Pounds,
   ruling: Ruling,
+  jokes: List<Joke>,
 }
 
 // The first night comes first. Without a cabinet there are none.
@@ -21,6 +23,16 @@ pub data Memory { nights: List<EarlierNight> = [] }
 pub fn Memory.tonight(self) -> Int { @nights.size + 1 }
 
 pub fn Memory.arrears(self) -> Int { @nights.sum(night => Int(night.fine)) }
+
+// Returns how often he has told each joke, leaving out those that he never has.
+pub fn Memory.tellings(self) -> Map<Joke, Int> {
+  var counts = Map<Joke, Int>()
+  for night in @nights {
+    for joke in night.jokes { counts.increment(joke) }
+  }
+
+  counts
+}
 
 // Returns the regulation that he last used for this habit, however long ago.
 pub fn Memory.last_ruling(self, habit: Move) -> Ruling? {

@@ -1,8 +1,9 @@
 // These tests play several nights running, each with the memory of those before it.
+import ./book { Pattern }
 import ./helpers { Reply, answer_for }
 import ./menu
 import ./night { Night }
-import ./reader { rows_of }
+import ./reader { read_notice, rows_of }
 
 data Visit { seed: Int, replies: [Reply; 8] }
 type Visits = List<Visit> where 2 <= it.size <= 8
@@ -145,4 +146,82 @@ test "he alternates a habit's regulations, whatever other nights come between" (
 test "the regulation for a habit that's new to him is the seed's" (seed: Int) {
   expect printed_grounds(typed([(14, appealing), (seed, spreading)])[1])
     == printed_grounds(typed([(seed, spreading)])[0])
+}
+
+fn verse_lines(notices: [Text]) -> List<Text> {
+  notices
+    .flat_map(text => read_notice(text).parts)
+    .flat_map(part => part.paragraphs)
+    .flat_map(lines => lines)
+}
+
+// Says whether a line is this wording, with anything at all in its blanks.
+fn is_worded(line: Str, wording: Str) -> Bool {
+  (start, some(rest)) = wording.cut('{') else return line == wording
+  after = rest.cut('}').1 else panic("the blank isn't closed")
+  remainder = line.strip_prefix(start) else return false
+  any at in 1..=remainder.size { is_worded(remainder[at..], after) }
+}
+
+// Finds the passage's patterns by their words on the page, and lists their first lines.
+fn patterns_read(shift: Night, passage: Str) -> List<Text> {
+  lines = verse_lines(shift.served)
+  patterns_of(passage)
+    .filter(
+      pattern => pattern.lines.all(
+        wordings => wordings.any(wording => lines.any(line => is_worded(line, wording)))
+      )
+    )
+    .map(pattern => copy pattern.lines[0][0])
+}
+
+fn patterns_of(passage: Str) -> List<Pattern> {
+  book.patterns.filter(pattern => pattern.passages.has(passage))
+}
+
+test "no stanza is used twice more than another that he could have picked" (visits: Visits) {
+  nights = played(visits)
+  passages = """
+    cite.plain cite.stirred cite.rapt strike overlook apology.refused remark.plain remark.stirred
+    remark.rapt warning.open warning.precedent warning.close clamping.open witness.open
+    witness.sighting fine.open fine.dry fine.grand fine.struck summons.address summons.charge
+    summons.excuse summons.close search.open search.dead_end review.open farewell
+    """
+  for passage in passages.words() {
+    var used = List<Text>()
+    for shift in nights {
+      used.append(patterns_read(shift, passage))
+      counts = patterns_of(passage).map(pattern => used.count(line => line == pattern.lines[0][0]))
+      expect counts.all(count => counts.all(other => count <= other + 1))
+    }
+
+    if passage is "cite.plain" | "farewell" { expect used.size >= nights.size }
+  }
+}
+
+test "of the patterns that passages share, he takes a new one while there is one" (
+  seeds: [Int; 2],
+) {
+  nights = typed([(seeds[0], "1 1 1 1 1 4 4 4"), (seeds[1], "4 4 4 4 1 1 1 1")])
+  first = patterns_read(nights[0], "evidence.appeal")
+  expect first.size >= 3
+  expect patterns_read(nights[1], "evidence.appeal").filter(line => first.has(line)) == []
+}
+
+test "a pattern's alternative couplets take their turn too" (seeds: [Int; 4]) {
+  announcements = played(seeds.map(seed => Visit { seed, replies: [Reply.spread; 8] })).map(
+    shift => copy read_notice(shift.served[0]).parts[0].paragraphs.last() else panic("no verse")
+  )
+  for from_end in [8, 2] {
+    endings = announcements.map(lines => lines[lines.size - from_end].cut_last(' ').1)
+    expect Set.of(endings).size == 4
+  }
+}
+
+test "no night repeats a line, however many have gone before" (visits: Visits) {
+  for shift in played(visits) {
+    lines = verse_lines(shift.served)
+    expect Set.of(lines).size == lines.size
+    expect shift.case_file().lines().all(line => line.char_count() <= 80)
+  }
 }

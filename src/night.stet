@@ -13,7 +13,7 @@ pub type Night { seed: Int, pub readonly case: Case, poet: Poet, pub readonly se
 // A night uses no port, so it depends on nothing but its seed, its answers and the nights before.
 pub fn Night.new(seed: Int, take past: Memory = Memory {}) -> Night uses nothing {
   opened = Case(random.stream(seed, 0), past)
-  var attendant = Poet(random.stream(seed, 1))
+  var attendant = Poet(random.stream(seed, 1), opened.past.tellings())
   announcement = page.notice(opened, notices.write(edit attendant, opened))
   Night { seed, case: opened, poet: attendant, served: [announcement] }
 }
@@ -53,5 +53,6 @@ pub fn Night.remembered(self) -> EarlierNight? {
     subplot: @case.plot.subplot,
     fine: @case.ledger.fine,
     ruling: try @case.ruling(),
+    jokes: @poet.told,
   }
 }

@@ -1,7 +1,8 @@
 // Composes stanzas. It fills a pattern's blanks with the facts of the case, keeps the wordings that
 // scan, and searches among those for a set that rhymes.
 import random
-import ./book { Pattern }
+import ./book { Joke, Pattern }
+import ./memory
 import ./stanza { Form, Stanza }
 
 pub type Blank = offense | price | total | excuse | then | color | was | hue | driver
@@ -9,10 +10,18 @@ pub type Blank = offense | price | total | excuse | then | color | was | hue | d
 // What goes in a blank. A fact may have several phrasings, of which few will fit any one line.
 pub data Fact { blank: Blank, phrasings: List<Text> }
 
-// `spent` holds the positions in the book of the patterns that he has used tonight.
-pub type Poet { rng: random.Rng, spent: Set<Int> }
+pub type Poet {
+  rng: random.Rng,
+  spent: Set<Int>,  // the positions in the book of the patterns that he has used tonight
+  tellings: Map<Joke, Int> = Map(),  // on earlier nights
+  pub readonly told: List<Joke> = [],  // tonight
+}
 
-pub fn Poet.new(take rng: random.Rng) -> Poet { Poet { rng, spent: Set() } }
+pub fn Poet.new(take rng: random.Rng, take tellings: Map<Joke, Int> = Map()) -> Poet {
+  Poet { rng, spent: Set(), tellings }
+}
+
+fn Poet.times_told(self, joke: Joke) -> Int { @tellings.get(joke) else 0 }
 
 pub fn capitalized(phrase: Str) -> Text {
   initial = phrase.first_chars(1)
@@ -49,6 +58,10 @@ fn Poet.draft(edit self, pattern: Pattern, facts: [Fact]) -> Stanza? {
   for at, wordings in pattern.lines {
     var lines = scanning_lines(pattern.form, at, wordings, facts)
     @rng.shuffle(edit lines)
+    if wordings.size > 1 {
+      lines.sort_by(line => @times_told(pattern.ending_joke(line)))
+    }
+
     candidates.push(lines)
   }
 
@@ -59,7 +72,8 @@ spec fn is_pattern_for(at: Int, passage: Str) -> Bool {
   0 <= at < book.patterns.size and book.patterns[at].passages.any(name => name == passage)
 }
 
-// Composes a stanza on one of the passage's patterns that he hasn't used yet.
+// Composes a stanza on one of the passage's patterns that he hasn't used tonight, and of those, on
+// one that earlier nights have used least.
 pub fn Poet.compose(edit self, passage: Str, facts: [Fact] = []) -> Stanza {
   // It spends one pattern, which is one of the passage's, and none is ever spent twice.
   claim @spent.size == (old @spent).size + 1
@@ -71,7 +85,16 @@ pub fn Poet.compose(edit self, passage: Str, facts: [Fact] = []) -> Stanza {
     if pattern.passages.any(name => name == passage) and not @spent.has(at) { fresh.push(at) }
   }
 
-  chosen = @rng.choice(fresh) else panic("the book has too few patterns for {passage}")
+  freshest = memory.least_used(fresh, at => @times_told(book.patterns[at].joke()))
+  chosen = @rng.choice(freshest) else panic("the book has too few patterns for {passage}")
   @spent.add(chosen)
-  @draft(book.patterns[chosen], facts) else panic("a pattern for {passage} won't rhyme and scan")
+
+  pattern = book.patterns[chosen]
+  drafted = @draft(pattern, facts) else panic("a pattern for {passage} won't rhyme and scan")
+  @told.push(pattern.joke())
+  for at, wordings in pattern.lines {
+    if wordings.size > 1 { @told.push(pattern.ending_joke(drafted.lines[at])) }
+  }
+
+  drafted
 }
