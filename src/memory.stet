@@ -1,5 +1,5 @@
 // What the attendant remembers of the nights that have reached dawn.
-import ./aurora { Move }
+import ./aurora { Color, Move }
 import ./book { Joke }
 import ./money { Pounds }
 import ./plot { Attempt, Defect, Ruling, Subplot }
@@ -12,6 +12,7 @@ pub data EarlierNight {
   attempt: Attempt,
   subplot: Subplot,
   fine: Pounds,
+  color: Color,  // at dawn
   ruling: Ruling,
   jokes: List<Joke>,
 }

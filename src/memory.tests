@@ -1,9 +1,10 @@
 // These tests play several nights running, each with the memory of those before it.
+import ./aurora { Color }
 import ./book { Pattern }
 import ./helpers { Reply, answer_for }
 import ./menu
 import ./night { Night }
-import ./reader { read_notice, rows_of }
+import ./reader { couplets, heard_colors, heard_sum, read_notice, rows_of }
 
 data Visit { seed: Int, replies: [Reply; 8] }
 type Visits = List<Visit> where 2 <= it.size <= 8
@@ -185,7 +186,8 @@ test "no stanza is used twice more than another that he could have picked" (visi
     cite.plain cite.stirred cite.rapt strike overlook apology.refused remark.plain remark.stirred
     remark.rapt warning.open warning.precedent warning.close clamping.open witness.open
     witness.sighting fine.open fine.dry fine.grand fine.struck summons.address summons.charge
-    summons.excuse summons.close search.open search.dead_end review.open farewell
+    summons.excuse summons.close search.open search.dead_end review.open farewell recall.greeting
+    recall.color recall.close lapse.enclosure
     """
   for passage in passages.words() {
     var used = List<Text>()
@@ -223,5 +225,69 @@ test "no night repeats a line, however many have gone before" (visits: Visits) {
     lines = verse_lines(shift.served)
     expect Set.of(lines).size == lines.size
     expect shift.case_file().lines().all(line => line.char_count() <= 80)
+  }
+}
+
+// Returns the couplets in which he goes back over the night before.
+fn recollection(shift: Night) -> List<Text> {
+  couplets(read_notice(shift.served[0]).parts[0].paragraphs[1])
+}
+
+test "he recalls the fine, the color and the regulation, and why that has lapsed" {
+  (answers, fine, color) = each(
+    (spreading, "three hundred pounds, and fifty-seven more", "green"),
+    ("red 1 2 4 1 2 4 4", "two hundred pounds, and seven more", "red"),
+  )
+  recalled = recollection(typed([(14, answers), (each(0..20), "")])[1])
+  expect recalled[1].contains(fine) and recalled[2].contains(" {color}")
+  expect recalled[3].contains("the car park, so i found, was parked in you")
+  expect recalled[4].starts_with("but ") and recalled[5].contains("lapsed")
+}
+
+// How a listener knows which regulation he means.
+table telltale(grounds: Str) -> Str {
+  "until its appeal is heard"          => "your appeal was heard"
+  "as evidence"                        => "as evidence"
+  "as a guest of the staff"            => "as a guest of staff"
+  "as lost property"                   => "lost property"
+  "as site lighting"                   => "site lighting"
+  "as a listed window"                 => "as a listed window"
+  "since the car park is parked in it" => "was parked in you"
+  "until an escort is found"           => "until an escort"
+  else                                 => "no such regulation"
+}
+
+test "what he recalls is what the previous night printed" (visits: Visits) {
+  nights = played(visits)
+  for at in 1..nights.size {
+    (previous, recalled) = (nights[at - 1], recollection(nights[at]))
+    verse = recalled.join(" ")
+    expect heard_sum(verse) == printed_total(previous)
+
+    left_in = Color.from_name(between(previous.served[8], "The sky:      ", ","))
+    expect heard_colors(verse).map(color => color.name) == [left_in?.name else "no color"]
+    expect heard_colors(verse, just_left: left_in) == []
+
+    grounds = printed_grounds(previous)
+    named = Ruling.all.filter(ruling => verse.contains(telltale(ruling.grounds)))
+    expect named.map(ruling => ruling.grounds) == [grounds]
+    expect Ruling.all.filter(ruling => patterns_read(nights[at], "lapse.{ruling.name}").size > 0)
+      == named
+  }
+}
+
+test "each night opens as ever: green, plain, and owing for two offenses" (visits: Visits) {
+  for shift in played(visits) {
+    expect shift.served[0].contains("""
+      The sky:      green, glimmering over the car park
+
+      ANNOUNCEMENT
+        Will the owner of the curtain, green, obstructing Row Fourteen
+        kindly fold it out of Heaven and report to the machine.
+      """)
+    expect patterns_read(shift, "remark.plain").size > 0
+
+    amounts = rows_of(shift.served[0]).filter_map(row => row.1.trim_prefix("£").to_int())
+    expect amounts is [first, second, to_date] and to_date == first + second
   }
 }

@@ -52,6 +52,7 @@ pub fn Night.remembered(self) -> EarlierNight? {
     attempt: @case.plot.attempt,
     subplot: @case.plot.subplot,
     fine: @case.ledger.fine,
+    color: @case.color(),
     ruling: try @case.ruling(),
     jokes: @poet.told,
   }

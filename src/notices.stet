@@ -3,6 +3,7 @@ import ./aurora { Color }
 import ./case { Case, Turn }
 import ./facts
 import ./ledger { Citation }
+import ./memory { EarlierNight }
 import ./poet { Poet }
 import ./stanza { Stanza }
 
@@ -16,15 +17,32 @@ fn cite(edit poet: Poet, case: Case, citation: Citation) -> Stanza {
   poet.compose("cite.{case.register().name}", facts.citation(citation))
 }
 
+fn recollection(edit poet: Poet, previous: EarlierNight) -> List<Stanza> {
+  [
+    poet.compose("recall.greeting"),
+    poet.compose("recall.fine", [facts.total(previous.fine)]),
+    poet.compose("recall.color", [facts.former_color(previous.color)]),
+    poet.compose("stayed.{previous.ruling.name}"),
+    poet.compose("lapse.{previous.ruling.name}"),
+    poet.compose("recall.close"),
+  ]
+}
+
+// On a later night he breaks off after the first couplet, when he sees who it is.
 fn announcement(edit poet: Poet, case: Case) -> Section {
-  stanzas: List<Stanza> = [
-    poet.compose("announcement.call"),
+  call: List<Stanza> = [poet.compose("announcement.call")]
+  charges: List<Stanza> = [
     poet.compose("cite.first", facts.citation(case.ledger.citations[0])),
     poet.compose("defect.{case.plot.defect.name}"),
     cite(edit poet, case, case.ledger.citations[1]),
     poet.compose("announcement.close"),
   ]
-  Section { title: "Announcement", paragraphs: [stanzas] }
+  paragraphs: List<List<Stanza>> = match case.past.nights.last() {
+    some(previous) => [call, recollection(edit poet, previous), charges]
+    none => [call + charges]
+  }
+
+  Section { title: "Announcement", paragraphs }
 }
 
 fn color_change(edit poet: Poet, case: Case, color: Color) -> Stanza {

@@ -4,7 +4,9 @@ import ./facts as phrased
 import ./helpers { Reply, all_offenses, answer_for }
 import ./ledger { Citation }
 import ./lexicon
+import ./memory { Memory }
 import ./money
+import ./night { Night }
 import ./reader { heard_colors, heard_price, heard_sum }
 import ./notices
 import ./plot { Attempt, Defect, Ruling, Subplot }
@@ -111,8 +113,9 @@ fn all_couplets(pattern: Pattern, facts: [Fact]) -> List<Text> {
 
 test "every total is heard as itself, in whole pounds, however he words it" {
   total = each(13..=690)
-  patterns = book.patterns.filter(pattern => pattern.passages.has("fine.total"))
-  expect patterns.all(pattern => pattern.form == :heroic)
+  passage = each("fine.total", "recall.fine")
+  patterns = book.patterns.filter(pattern => pattern.passages.has(passage))
+  expect patterns.all(pattern => pattern.form.line_count() == 2)
 
   couplets = patterns.flat_map(pattern => all_couplets(pattern, [phrased.total(total)]))
   expect not couplets.is_empty()
@@ -137,12 +140,20 @@ test "every wording in the book can be used" {
   expect unusable == []
 }
 
+// Returns his memory of a night that was spent on one move.
+fn after_one_night(seed: Int) -> Memory {
+  var shift = Night(seed)
+  while not shift.case.is_closed() { _ = shift.answer(shift.case.offer(Move.all[seed % 4])) }
+  Memory { nights: [shift.remembered() else panic("it's dawn")] }
+}
+
 test "every pattern in the book turns up in some night" {
   set_time_limit(120s)
   var seen = Set<Int>()
-  for seed in 0..1500 {
+  for seed in 0..2000 {
     var rng = random.stream(seed, 2), poet = Poet(random.stream(seed, 1))
-    var played = Case(random.stream(seed, 0))
+    past = if seed < 1500 { Memory {} } else { after_one_night(seed / 4) }
+    var played = Case(random.stream(seed, 0), past)
     favorite = Move.all[seed % 4]
     _ = notices.write(edit poet, played)
     while not played.is_closed() {
@@ -432,7 +443,15 @@ test "all that a seed can draw has its passages" {
   for row in Place.all { needed.push("spread.{row.name}") }
   for row in Defect.all { needed.push("defect.{row.name}") }
   for row in Attempt.all { needed.push("clamping.{row.name}") }
-  for row in Ruling.all { needed.extend(["ruling.{row.name}", "order.{row.name}"]) }
+  for row in Ruling.all {
+    needed.extend([
+      "ruling.{row.name}",
+      "order.{row.name}",
+      "stayed.{row.name}",
+      "lapse.{row.name}",
+    ])
+  }
+
   for row in Subplot.all {
     for scene in "arrival trouble crisis meek bold meek.coda bold.coda".words() {
       needed.push("{row.name}.{scene}")

@@ -98,7 +98,10 @@ const scenery = [
 ]
 
 // How he leads up to a color that the aurora has just left.
-const looking_back = ["used to you as", "down as", "amended it to", "was fond of", "and then it's"]
+const looking_back = [
+  "used to you as", "down as", "amended it to", "was fond of", "and then it's", "at dawn in",
+  "last observed in", "departed wearing", "you left in",
+]
 
 // Returns the colors that some verse says the aurora is now, by any of their names. An offense
 // only says what it once did.

@@ -11,12 +11,13 @@ afloat coat note quote wrote
 afraid cascade displayed made paid parade stayed
 again men pen ten then
 age page
-ago=go below=low dough flow grow know=no oh=owe pimlico row snow so tow
+ago=go below=low dough flow grow know=no o=oh=owe pimlico row snow so tow
 agreed deed plead read speed
 air anywhere=aware=everywhere=where bear care chair fair hair square swear there
 alive five
 all call scrawl small tall wall
 allow anyhow now plough
+allege hedge
 alone cone own phone shown zone
 aloud proud
 amends friends
@@ -27,11 +28,11 @@ append bend end friend
 applied aside=inside=outside cried denied hide lied occupied slide tried wide
 apply by certify dry eye=i july sky tie try why=y
 are czar
-around found ground pound sound unbound wound
+around found ground pound sound=unsound unbound wound
 arrived survived
 ask flask
 atones cones thrones
-away=way bay day display gray may pay say sleigh stay
+away=way bay day=today display gray may pay say sleigh stay they
 b=be c=sea=see dundee fee free he me plea she tea thee three v
 back black slack track
 bag flag jag tag
@@ -40,8 +41,8 @@ banned hand land
 barred card disregard hard yard
 bays blaze days
 bed bread dead=instead fed head=overhead led red said shed
-before=for=four drawer floor more roar store swore
-behaved caved saved waived
+before=for=four door drawer floor more roar store swore
+behaved caved saved shaved waived
 behind find mind signed underlined
 behold=hold cold fold gold old told
 believed received
@@ -67,11 +68,12 @@ brief overleaf
 bright height kite light=polite=satellite night=overnight=tonight right sight=site tight white
 buff enough rough
 build spilled
-bun done none one sun ton
+bun done everyone=one none sun ton
+bus us
 but hut shut
 came claim flame frame name same shame
 campaign=pane chain plain=plane rain=terrain spain
-can man plan van
+began can man plan van
 cars stars
 case deface=face place space
 cash dash
@@ -83,11 +85,12 @@ charge large
 cheap deep sheep steep
 check neck
 child mild
-chin in
+chin in thin violin
 chips skips
 clamp damp lamp ramp stamp
 clock=o'clock frock lock shock
 code load road
+come mum
 complete eat feet heat meet neat receipt sheet street
 cost frost
 cough off
@@ -100,6 +103,7 @@ cup up
 dark park remark
 date eight gate indicate late rate=tolerate straight wait=weight
 debt get met pirouette regret set yet
+defaced taste
 delightful frightful
 denise police
 did lid
@@ -124,9 +128,10 @@ fifty thrifty
 file pile smile while
 fine line mine nine shine sign whine
 first rehearsed
-flat hat that
+cat flat hat that
 foot put
 forgave waive
+form warm
 forth north
 forty sporty
 full pull
@@ -140,6 +145,7 @@ have lav
 hem them
 him pym
 horse remorse
+hour sour
 ice precise twice
 immune june moon noon soon
 kings things
@@ -151,12 +157,12 @@ loose produce puce use
 match patch
 means nectarines
 mouth south
-on swan
+gone on swan
 pales wales
 passions rations
 patrol pole soul whole
 pets regrets
-photograph staff
+laugh photograph scarf staff
 pipe swipe
 plans vans
 plenty twenty
@@ -169,6 +175,7 @@ shape tape
 shelve twelve
 six sticks
 stop top
+switch which
 teeth underneath
 translating waiting
 unfurled world

@@ -206,3 +206,17 @@ an.TIP.o.~des at.TEND.ance BAD.ly BEAR.ing BLOWS BOUGHT CARDS CLAIMED con.VEY EG
 RHYMES SAT.el.~lites SEEMS se.VILLE SHONE SLEIGH SOLD SQUARE TEACH THEE TIPPED TOWED WANT.ed ~we'll
 WOR.ship WOUND
 ~en.gi.NEER'S
+
+# The night before
+AH al.LEGE an.TIQ.ui.ty a.RITH.me.tic a.VOID.ing BAIL.iffs BATH be.GIN.ning BEL.gium be.SIDE BLED
+BOOT.~prints BOT.tom's BREAK.fast BREATHED BUILT BUS BUT.ton CAR.bons CARE.ful.ly CAT CHANCE
+COUP.lets DAR.ren de.FACED de.PART.ed de.SCRIBED dis.MISSED DOOR DOOR'S DRAFT DRAFT.ed EAR.ly
+en.TI.tled EV.ery.~one ex.HIB.its ex.TEN.sion ex.TREME.ly FARE FEEL.ings FINED FIS.cal.ly FLOR.id
+FOLD.ing FORD GATH.er GLOVES GOOLE HAND.ed HAP.pened HEDGE HER.i.tage ~in.DOORS in.FORM in.SPEC.tor
+ir.REG.u.lar JET LA.bel LA.beled LAD LAN.yard LAPSED LAUGH LAW.yers MATE MELT.ed MERE.ly MO.~ped MUM
+MUT.tered NEWS PARK'S PATCH.es PAY.~roll PEN.ny PEO.ple per.MIS.sion's POINT POST.er POST.man's
+PROP.er PROS.pects re.CY.cled ~reg.u.LA.tion's re.MEM.ber re.MIND.er RUB.ber SCARF se.CU.ri.ty
+SEV.eral SHAVED SHOP.ping SLEEP SLEPT SMIL.ing SOME.~bod.y SOME.~what SON.net SOUR SPEND START STRAP
+STRICT.est SUN.day SUP.per SWAL.lowed SWITCH TAM.pered TASTE TEL.e.~scopes TEST.ed TEST.er THOR.ough
+~those TIED to.DAY TREAT tri.BU.nal ~un.af.FECT.ed un.CLAIMED ~un.der.STAND.ing un.LAW.ful un.SOUND
+~vi.o.LIN VIS.i.ble WATCH WEAR WEAR.ing WIN.ni.~peg your.SELF
