@@ -1,5 +1,5 @@
 // What the attendant remembers of the nights that have reached dawn.
-import ./aurora { Color, Move }
+import ./aurora { Color, Excuse, Move }
 import ./book { Joke }
 import ./money { Pounds }
 import ./plot { Attempt, Defect, Ruling, Subplot }
@@ -11,6 +11,7 @@ pub data EarlierNight {
   defect: Defect,
   attempt: Attempt,
   subplot: Subplot,
+  excuses: List<Excuse>,
   fine: Pounds,
   color: Color,  // at dawn
   ruling: Ruling,
@@ -24,6 +25,13 @@ pub data Memory { nights: List<EarlierNight> = [] }
 pub fn Memory.tonight(self) -> Int { @nights.size + 1 }
 
 pub fn Memory.arrears(self) -> Int { @nights.sum(night => Int(night.fine)) }
+
+// Returns the number of the night on which an excuse was first given, or none if it's new to him.
+pub fn Memory.first_heard(self, excuse: Excuse) -> Int? {
+  (try @nights.find_where(night => night.excuses.has(excuse))) + 1
+}
+
+pub fn Memory.has_heard(self, excuse: Excuse) -> Bool { @first_heard(excuse) is not none }
 
 // Returns how often he has told each joke, leaving out those that he never has.
 pub fn Memory.tellings(self) -> Map<Joke, Int> {

@@ -1,5 +1,5 @@
 // These tests play several nights running, each with the memory of those before it.
-import ./aurora { Color }
+import ./aurora { Color, Excuse }
 import ./book { Pattern }
 import ./helpers { Reply, answer_for }
 import ./menu
@@ -164,15 +164,17 @@ fn is_worded(line: Str, wording: Str) -> Bool {
   any at in 1..=remainder.size { is_worded(remainder[at..], after) }
 }
 
+fn has_pattern(lines: [Text], pattern: Pattern) -> Bool {
+  pattern.lines.all(
+    wordings => wordings.any(wording => lines.any(line => is_worded(line, wording)))
+  )
+}
+
 // Finds the passage's patterns by their words on the page, and lists their first lines.
 fn patterns_read(shift: Night, passage: Str) -> List<Text> {
   lines = verse_lines(shift.served)
   patterns_of(passage)
-    .filter(
-      pattern => pattern.lines.all(
-        wordings => wordings.any(wording => lines.any(line => is_worded(line, wording)))
-      )
-    )
+    .filter(pattern => has_pattern(lines, pattern))
     .map(pattern => copy pattern.lines[0][0])
 }
 
@@ -290,4 +292,78 @@ test "each night opens as ever: green, plain, and owing for two offenses" (visit
     amounts = rows_of(shift.served[0]).filter_map(row => row.1.trim_prefix("£").to_int())
     expect amounts is [first, second, to_date] and to_date == first + second
   }
+}
+
+// Keeps its own list of the pleas that each night printed, and compares every sign of an old excuse
+// with it. Returns how many old excuses each night had.
+fn expect_old_excuses(visits: [Visit]) -> List<Int> {
+  var nights = List<Night>(), first_given = Map<Text, Int>(), old_counts = List<Int>()
+  for visit in visits {
+    var shift = next_night(nights, visit.seed), evidence = List<Text>(), given = List<Text>()
+    for reply in visit.replies {
+      question = menu.question(shift.case)
+      plea = between(question, "Appeal: \"", "\"")
+      first = first_given.get(plea)
+      marked = question.lines().filter(line => line.ends_with(" (heard before)"))
+      expect marked.map(line => between(line, "\"", "\"")) == listed_if(first is not none, plea)
+
+      notice = shift.answer(answer_for(shift.case, reply))
+      if reply != :appeal { continue }
+
+      excuse = Excuse.all.first_where(row => aurora.plea(row) == plea) else panic("no such plea")
+      reaction = read_notice(notice).parts[0].paragraphs[0][..2]
+      expect is_from(reaction, "appeal.{excuse.name}") == (first is none)
+      expect is_from(reaction, "again.{excuse.name}") == (first is not none)
+
+      note = if first is some(night) { " (first: night {night})" } else { "" }
+      evidence.push("{plea}\"{note}")
+      given.push(plea)
+    }
+
+    back_page = between(shift.case_file(), "=== Evidence", "=== Account")
+    expect back_page.lines().filter_map(line => copy line.cut('"').1) == evidence
+
+    old_counts.push(given.count(plea => first_given.has(plea)))
+    nights.push(shift)
+    for plea in given { _ = first_given.get_or_insert(plea, nights.size) }
+  }
+
+  old_counts
+}
+
+fn listed_if(is_listed: Bool, item: Str) -> List<Text> {
+  if is_listed { [item] } else { [] }
+}
+
+fn is_from(lines: [Text], passage: Str) -> Bool {
+  patterns_of(passage).any(pattern => has_pattern(lines, pattern))
+}
+
+test "just the excuses of earlier nights are marked, recognized and dated" (visits: Visits) {
+  _ = expect_old_excuses(visits)
+}
+
+test "in three nights of appeals, he has heard half of them or more" (second: Int, third: Int) {
+  visits = [14, second, third].map(seed => Visit { seed, replies: [Reply.appeal; 8] })
+  expect expect_old_excuses(visits) is [0, 4..=8, 4..=8]
+
+  for shift in played(visits) {
+    lines = verse_lines(shift.served)
+    expect Set.of(lines).size == lines.size
+
+    // Each is still cited, quoted two hours later, and taken up at dawn.
+    for at, excuse in shift.case.excuses() {
+      expect shift.served[at + 1].contains(excuse.offense)
+      if at < 6 {
+        expect verse_lines([shift.served[at + 3]]).join(" ").contains(excuse.quote[1..])
+      }
+
+      expect patterns_read(shift, "review.{excuse.name}").size == 1
+    }
+  }
+}
+
+test "however he answers an old excuse, he says that he has heard it" {
+  patterns = patterns_of("again.{each(Excuse.all).name}")
+  expect patterns.size > 0 and patterns.all(pattern => pattern.lines[0][0].contains(" heard "))
 }

@@ -10,7 +10,12 @@ const help = "Type 1 to 4, or appeal, apologize, color, spread, a color's name o
 
 pub fn question(case: Case) -> Text {
   var text = "\nHow does the aurora answer?\n"
-  for at, move in Move.all { text.add("  {at + 1}  {page.describe(case.offer(move))}\n") }
+  for at, move in Move.all {
+    offer = case.offer(move)
+    is_old = offer is :appeal(excuse) and case.past.has_heard(excuse)
+    text.add("  {at + 1}  {page.describe(offer)}{if is_old { " (heard before)" } else { "" }}\n")
+  }
+
   if case.hour() == 0 { text.add("{help}\n") }
   text
 }

@@ -51,6 +51,7 @@ pub fn Night.remembered(self) -> EarlierNight? {
     defect: @case.plot.defect,
     attempt: @case.plot.attempt,
     subplot: @case.plot.subplot,
+    excuses: @case.excuses(),
     fine: @case.ledger.fine,
     color: @case.color(),
     ruling: try @case.ruling(),

@@ -54,6 +54,8 @@ fn color_change(edit poet: Poet, case: Case, color: Color) -> Stanza {
 
 fn reaction(edit poet: Poet, case: Case, turn: Turn) -> Stanza {
   match turn.answer {
+    :appeal(excuse) if case.past.has_heard(excuse) =>
+      poet.compose("again.{excuse.name}", [facts.excuse(excuse)])
     :appeal(excuse) => poet.compose("appeal.{excuse.name}")
     :apologize(apology) => poet.compose("apology.{apology.name}")
     :color(color) => color_change(edit poet, case, color)

@@ -126,7 +126,8 @@ pub fn schedules(case: Case) -> Text {
   var text = banner("Evidence")
   for hour in 1..=case.hour() {
     excuse = case.excuse_at(hour) else continue
-    text.add("{time(hour).pad_end(10)}\"{aurora.plea(excuse)}\"\n")
+    note = if case.past.first_heard(excuse) is some(night) { " (first: night {night})" } else { "" }
+    text.add("{time(hour).pad_end(10)}\"{aurora.plea(excuse)}\"{note}\n")
   }
 
   if case.excuses().is_empty() { text.add("No excuse was offered.\n") }

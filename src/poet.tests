@@ -152,7 +152,7 @@ test "every pattern in the book turns up in some night" {
   var seen = Set<Int>()
   for seed in 0..2000 {
     var rng = random.stream(seed, 2), poet = Poet(random.stream(seed, 1))
-    past = if seed < 1500 { Memory {} } else { after_one_night(seed / 4) }
+    past = if seed < 1500 { Memory {} } else { after_one_night(seed / 3) }
     var played = Case(random.stream(seed, 0), past)
     favorite = Move.all[seed % 4]
     _ = notices.write(edit poet, played)
@@ -435,7 +435,12 @@ test "no passage can run out when named colors mix with moves" (seed: Int, repli
 test "all that a seed can draw has its passages" {
   var needed = List<Text>()
   for row in Excuse.all {
-    needed.extend(["appeal.{row.name}", "witness.{row.name}", "review.{row.name}"])
+    needed.extend([
+      "appeal.{row.name}",
+      "again.{row.name}",
+      "witness.{row.name}",
+      "review.{row.name}",
+    ])
   }
 
   for row in Apology.all { needed.push("apology.{row.name}") }

@@ -8,7 +8,7 @@ accused refused
 add bad dad had pad
 advance dance france glance
 afloat coat note quote wrote
-afraid cascade displayed made paid parade stayed
+afraid cascade displayed laid made paid parade spade stayed
 again men pen ten then
 age page
 ago=go below=low dough flow grow know=no o=oh=owe pimlico row snow so tow
@@ -25,7 +25,7 @@ amount count
 antipodes=pleiades breeze fees keys knees please squeeze
 appears spheres tears years
 append bend end friend
-applied aside=inside=outside cried denied hide lied occupied slide tried wide
+applied=replied aside=inside=outside cried denied hide lied occupied slide tried wide
 apply by certify dry eye=i july sky tie try why=y
 are czar
 around found ground pound sound=unsound unbound wound
@@ -38,7 +38,7 @@ back black slack track
 bag flag jag tag
 banks thanks
 banned hand land
-barred card disregard hard yard
+barred card disregard=guard hard yard
 bays blaze days
 bed bread dead=instead fed head=overhead led red said shed
 before=for=four door drawer floor more roar store swore
@@ -84,6 +84,7 @@ change strange
 charge large
 cheap deep sheep steep
 check neck
+checked collect
 child mild
 chin in thin violin
 chips skips
@@ -121,7 +122,7 @@ duck truck
 east leased=least
 eighty weighty
 eleven heaven seven
-exact tact
+act exact fact tact
 faint paint saint
 field yield
 fifty thrifty
@@ -152,7 +153,7 @@ kings things
 law saw
 left theft
 life wife
-long wrong
+long song wrong
 loose produce puce use
 match patch
 means nectarines

@@ -220,3 +220,8 @@ SEV.eral SHAVED SHOP.ping SLEEP SLEPT SMIL.ing SOME.~bod.y SOME.~what SON.net SO
 STRICT.est SUN.day SUP.per SWAL.lowed SWITCH TAM.pered TASTE TEL.e.~scopes TEST.ed TEST.er THOR.ough
 ~those TIED to.DAY TREAT tri.BU.nal ~un.af.FECT.ed un.CLAIMED ~un.der.STAND.ing un.LAW.ful un.SOUND
 ~vi.o.LIN VIS.i.ble WATCH WEAR WEAR.ing WIN.ni.~peg your.SELF
+
+# Old excuses
+AC.tions BAR.row BOT.tles col.LAPSE col.LECT DEP.ots DROPS HO.~bart in.FORMED KNOWS LAND.ed LAP
+MISSED O.pened OS.lo ~o.ver.STAYED re.CITE re.CY.cling's re.PLIED ROCK.et ~she'd SNOW.~ball SONG
+SPADE TAIL TOUR.ing un.LESS WAGS
