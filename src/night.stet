@@ -7,7 +7,12 @@ import ./notices
 import ./page
 import ./poet { Poet }
 
-pub type Night { seed: Int, pub readonly case: Case, poet: Poet, pub readonly served: List<Text> }
+pub type Night {
+  pub readonly seed: Int,
+  pub readonly case: Case,
+  poet: Poet,
+  pub readonly served: List<Text>,
+}
   claim @served.size == @case.turns.size + 1
 
 // A night uses no port, so it depends on nothing but its seed, its answers and the nights before.
