@@ -1,0 +1,108 @@
+// The folder where he files each sitting, as a record for himself and a case for the player.
+import io
+import ./memory { Memory }
+import ./night { Night }
+import ./record { Adjournment, Record, Seal }
+
+// Nights count from 1, and so do the sittings of each.
+data Sitting { night: Int, number: Int }
+
+fn Sitting.name(self) -> Text { "night-{@night.zero_pad(3)}-sitting-{@number}" }
+fn Sitting.record_name(self) -> Text { "{@name()}.record" }
+fn Sitting.case_name(self) -> Text { "{@name()}.txt" }
+
+// Returns the sitting that left a file, or none if the name isn't exactly one that he would give.
+fn sitting_of(file_name: Str) -> Sitting? {
+  [_, night, _, number] = file_name.cut('.').0.split('-').list() else return none
+  sitting = Sitting { night: try night.to_int(), number: try number.to_int() }
+  is_his = file_name == sitting.record_name() or file_name == sitting.case_name()
+  if is_his and sitting.night >= 1 and sitting.number >= 1 { sitting } else { none }
+}
+
+// Returns the number of each night's last sitting.
+fn last_sittings(file_names: [Text]) -> Map<Int, Int> {
+  var found = Map<Int, Int>()
+  for file_name in file_names {
+    sitting = sitting_of(file_name) else continue
+    edit last = found.get_or_insert(sitting.night, sitting.number)
+    last = max(last, sitting.number)
+  }
+
+  found
+}
+
+pub type Fault = missing | cut_short | damaged(file_name: Text) | unreadable(io.Error)
+pub data Spoiled { night: Int, fault: Fault }
+
+pub Spoiled is Shown {
+  fn text(self) -> LogLine {
+    match @fault {
+      :missing => "night {@night} is missing from the cabinet"
+      :cut_short => "the end of night {@night} is missing from the cabinet"
+      :damaged(file_name) => "the record of night {@night} is damaged: {file_name}"
+      :unreadable(error) => "the record of night {@night} can't be read: {error}"
+    }
+  }
+}
+
+// The cabinet as he found it at the start of this sitting.
+pub type Cabinet {
+  pub readonly folder: Path,
+  pub readonly past: Memory,
+  pub readonly adjourned: Adjournment?,
+  present: Sitting,
+  seal: Seal,  // on the latest night that reached dawn
+}
+
+fn Cabinet.read_record(self, sitting: Sitting) -> (Record, Seal) {
+  name = sitting.record_name()
+  contents = io.read("{@folder}/{name}") catch e {
+    fail Spoiled { night: sitting.night, fault: :unreadable(e) }
+  }
+
+  record.decode(contents, name, @seal)
+    else fail Spoiled { night: sitting.night, fault: :damaged(name) }
+}
+
+// Makes the folder if it's missing, and reads the record of each night's last sitting.
+pub fn open(take folder: Path) -> Cabinet {
+  io.make_folders(folder)
+  sittings = last_sittings(io.list_names(folder))
+  var opened = Cabinet {
+    folder,
+    past: Memory {},
+    adjourned: none,
+    present: Sitting { night: 1, number: 1 },
+    seal: 0,
+  }
+
+  // If any night is numbered beyond their count, one of these is missing.
+  for night in 1..=sittings.size {
+    number = sittings.get(night) else fail Spoiled { night, fault: :missing }
+    (found, seal) = opened.read_record(Sitting { night, number })
+    match found {
+      :dawn(finished) => {
+        opened.past.nights.push(finished)
+        opened.present = Sitting { night: night + 1, number: 1 }
+        opened.seal = seal
+      }
+      :adjourned(adjournment) => {
+        if night < sittings.size { fail Spoiled { night, fault: :cut_short } }
+        opened.adjourned = adjournment
+        opened.present = Sitting { night, number: number + 1 }
+      }
+    }
+  }
+
+  opened
+}
+
+// Returns the name of the case's file. The record goes first, and decides whether the sitting
+// counts. Two sittings that began from the same point want the same name for it, so only one of
+// them can.
+pub fn Cabinet.file(self, shift: Night) -> Text {
+  record_name = @present.record_name()
+  io.save_new("{@folder}/{record_name}", Record.of(shift).encode(record_name, @seal))
+  io.save_new("{@folder}/{@present.case_name()}", shift.case_file())
+  @present.case_name()
+}

@@ -1,0 +1,94 @@
+import system { FakeDisk }
+
+with Fs, Disk, FileInfo, FileControl = FakeDisk.new()
+
+// Files a sitting in which the night has got as far as `hours`.
+fn sit(seed: Int, hours: Int, take folder: Path = "c") -> Night {
+  opened = open(folder)
+  var shift = Night(seed, opened.past)
+  for _ in 0..hours { _ = shift.answer(shift.case.offer(:spread)) }
+  _ = opened.file(shift)
+  shift
+}
+
+test "he remembers the nights that reached dawn, and takes up one that didn't" {
+  first = sit(14, 8).remembered() else panic("it's dawn")
+  adjourned = sit(15, 2)
+  expect open("c").past.nights == [first]
+  expect open("c").adjourned
+    == Adjournment { seed: 15, answers: adjourned.case.turns.map(turn => turn.answer) }
+
+  second = sit(15, 8).remembered() else panic("it's dawn")
+  expect open("c").past.nights == [first, second] and open("c").adjourned is none
+  expect io.read_text("c/night-002-sitting-1.txt") == adjourned.case_file()
+  expect io.read_text("c/night-002-sitting-2.txt").contains("The aurora may stay")
+}
+
+test "a night's tenth sitting comes after its ninth" {
+  for _ in 0..9 { _ = sit(14, 1) }
+  _ = sit(14, 8)
+  expect open("c").past.nights.size == 1 and open("c").adjourned is none
+}
+
+test sitting_of {
+  "night-001-sitting-2.txt"      => Sitting { night: 1, number: 2 }
+  "night-1000-sitting-10.record" => Sitting { night: 1000, number: 10 }
+  "night-001-sitting-2.txt.bak"  => none
+  "night-001-sitting-2 copy.txt" => none
+  "night-1-sitting-2.txt"        => none
+  "night-000-sitting-1.txt"      => none
+  "night-001-sitting-0.txt"      => none
+  "night-99999999999999999999-sitting-1.record" => none
+  "eggs-002-flour-1.txt"         => none
+  ""                             => none
+}
+
+// The first night took two sittings.
+fn three_nights() {
+  for (seed, hours) in [(14, 3), (14, 8), (15, 8), (16, 8)] { _ = sit(seed, hours) }
+}
+
+fn remove(sitting: Str) {
+  for kind in ["record", "txt"] { io.remove("c/{sitting}.{kind}") }
+}
+
+test "he needs neither the cases nor a night's earlier sittings" {
+  three_nights()
+  past = open("c").past
+  io.remove("c/night-002-sitting-1.txt")
+  for name in ["night-001-sitting-1.record", "night-003-sitting-1.txt"] { io.save("c/{name}", "") }
+  expect open("c").past == past
+}
+
+test "he refuses if a night before the latest is missing" {
+  three_nights()
+  remove("night-002-sitting-1")
+  expect open("c") fails Spoiled { night: 2, fault: :missing }
+  remove("night-001-sitting-2")
+  expect open("c") fails Spoiled { night: 1, fault: :cut_short }
+  remove("night-001-sitting-1")
+  expect open("c") fails Spoiled { night: 1, fault: :missing }
+}
+
+test "he refuses if a record that he needs is damaged, unreadable or gone" {
+  three_nights()
+  (night, name) = each((1, "night-001-sitting-2.record"), (3, "night-003-sitting-1.record"))
+  io.save("c/{name}", io.read_text("c/{name}").replace(`"color":"green"`, `"color":"red"`))
+  expect open("c") fails Spoiled { night, fault: :damaged(name) }
+
+  Fs.denied = ["c/{name}"]
+  expect open("c") fails Spoiled { fault: :unreadable(io.Error { reason: :denied, .. }), .. }
+
+  Fs.denied = []
+  io.remove("c/{name}")
+  expect open("c") fails Spoiled { fault: :unreadable(io.Error { reason: :missing, .. }), .. }
+}
+
+test "a night that's copied in isn't counted, whether it's mine or another cabinet's" {
+  three_nights()
+  for seed in 0..4 { _ = sit(seed, 8, "other") }
+  name = "night-004-sitting-1.record"
+  source: Path = if each(true, false) { "other/{name}" } else { "c/night-003-sitting-1.record" }
+  io.copy_file(source, "c/{name}")
+  expect open("c") fails Spoiled { night: 4, fault: :damaged(name) }
+}
