@@ -92,3 +92,26 @@ test "a night that's copied in isn't counted, whether it's mine or another cabin
   io.copy_file(source, "c/{name}")
   expect open("c") fails Spoiled { night: 4, fault: :damaged(name) }
 }
+
+test "a power cut or a failing disk files all of a night or none, and never spoils the cabinet" {
+  first = sit(14, 8).remembered() else panic("it's dawn")
+  earlier = copy Fs.files
+  opened = open("c")
+  var shift = Night(15, opened.past)
+  for _ in 0..8 { _ = shift.answer(shift.case.offer(:appeal)) }
+  second = shift.remembered() else panic("it's dawn")
+
+  changes = each(0..14)
+  if each(true, false) { Disk.power_loss_after = changes } else { Fs.failing_changes = [changes] }
+  var is_filed = true
+  _ = opened.file(shift) catch _ { is_filed = false }
+  Disk.restart(each(0..10))
+  Fs.failing_changes = []
+
+  nights = open("c").past.nights
+  case_file = Fs.files.get("c/night-002-sitting-1.txt")
+  expect nights == [first, second] or (nights == [first] and case_file is none)
+  expect case_file == shift.case_file().bytes or (case_file is none and not is_filed)
+  expect earlier.all((name, contents) => Fs.files.get(name) == contents)
+  expect if changes == 0 { not is_filed } else { changes < 13 or is_filed }
+}

@@ -1,21 +1,33 @@
-// Plays one night on standard input and output, a whole line at a time.
+// Plays a night, or the rest of one, on standard input and output, a whole line at a time.
 import cli
 import io
 import ./aurora { Answer }
+import ./cabinet { Cabinet }
 import ./case { Case }
+import ./memory { Memory }
 import ./menu
 import ./night { Night }
 
 // Notice to the Aurora: answer for the northern lights, which are parked without a permit.
 data Options {
-  seed: Int?,       // the case number: the same seed and answers give the same night
-  keep: cli.File?,  // save the whole case in this new file, instead of printing it
+  seed: Int?,          // the case number: the same seed and answers give the same night
+  keep: cli.File?,     // save the whole case in this new file, instead of printing it
+  cabinet: cli.File?,  // file each sitting in this folder, and have him remember the nights there
 }
 
-Options is cli.Cli { seed as "-s --seed N", keep as "-k --keep FILE" }
+Options is cli.Cli {
+  seed as "-s --seed N", keep as "-k --keep FILE", cabinet as "--cabinet DIR"
+}
 
 // It has no way to replace or remove a file.
-claim never uses files except [io.exists, io.save_new, io.Reader.read_line]
+claim never uses files except [
+  io.exists,
+  io.make_folders,
+  io.list_names,
+  io.read,
+  io.save_new,
+  io.Reader.read_line,
+]
 
 // Returns none if the player quits, or the input ends.
 fn ask(edit input: io.Reader, case: Case) -> Answer? {
@@ -53,8 +65,35 @@ fn save_case(shift: Night, file: cli.File) {
   io.write_stdout("\nThe whole case is filed in {file.text()}.\n")
 }
 
-fn keep_case(shift: Night, destination: cli.File?) {
-  if destination is some(file) { save_case(shift, file) } else { print_case(shift) }
+// As with saving, a case that can't be filed is printed.
+fn file_case(shift: Night, opened: Cabinet) {
+  name = opened.file(shift) catch e {
+    print_case(shift) catch _ {}
+    fail e
+  }
+
+  io.write_stdout(
+    "\nThe whole case is filed in {opened.folder.display().trim_suffix("/")}/{name}.\n"
+  )
+}
+
+fn keep_case(shift: Night, destination: cli.File?, opened: Cabinet? = none) {
+  if opened is some(drawer) {
+    file_case(shift, drawer) catch e {
+      // The case has been printed, or else the output is lost, so this only has to save it.
+      if destination is some(file) {
+        io.save_new(file.path(), shift.case_file()) catch other { Log.line("aurora: {other}") }
+      }
+
+      fail e
+    }
+  }
+
+  if destination is some(file) {
+    save_case(shift, file)
+  } else if opened is none {
+    print_case(shift)
+  }
 }
 
 // Serves notices and takes answers, until dawn or until the player stops.
@@ -62,7 +101,7 @@ fn correspond(edit shift: Night, pauses_at_dawn: Bool) {
   claim has_every_reply(shift)
 
   var input = io.stdin()
-  io.write_stdout(shift.correspondence())
+  io.write_stdout(shift.latest_notice())
   while not shift.case.is_closed() {
     answer = ask(edit input, shift.case) else return
     io.write_stdout("\n" + shift.answer(answer))
@@ -79,6 +118,20 @@ spec fn has_every_reply(kept: Night) -> Bool {
   every Night.answer(_, _) returned notice { kept.served.has(notice) }
 }
 
+// `--seed` asked for another night, while this one is adjourned.
+data StillOpen { seed: Int }
+
+// Takes up the night that was adjourned, if there is one, or else begins the next.
+fn begin(seed: Int?, opened: Cabinet?) -> Night {
+  past = opened?.past else Memory {}
+  adjourned = opened?.adjourned else return Night(seed else Random.below(1_000_000), past)
+  if seed is some(asked) and asked != adjourned.seed { fail StillOpen { seed: adjourned.seed } }
+
+  var shift = Night(adjourned.seed, past)
+  for answer in adjourned.answers { _ = shift.answer(answer) }
+  shift
+}
+
 fn play(options: Options) {
   // However the night ends, the case is kept, and it has every reply that he has served.
   claim after Night.new returned _ {
@@ -92,17 +145,28 @@ fn play(options: Options) {
   // It's kinder to say this at dusk than at dawn.
   if options.keep is some(file) and io.exists(file.path()) { fail io.error(file.path(), :exists) }
 
-  var shift = Night(options.seed else Random.below(1_000_000))
-  correspond(edit shift, pauses_at_dawn: options.keep is none) catch e {
-    keep_case(shift, options.keep)
+  opened = options.cabinet.map(folder => cabinet.open(folder.path()))
+  var shift = begin(options.seed, opened)
+  correspond(edit shift, pauses_at_dawn: options.keep is none and opened is none) catch e {
+    keep_case(shift, options.keep, opened)
     fail e
   }
 
-  keep_case(shift, options.keep)
+  keep_case(shift, options.keep, opened)
 }
 
 fn main() -> u8 {
   options = cli.read<Options>("aurora") catch e { return cli.report(e) }
-  play(options) catch e { return io.report(1, "aurora: {e}") }
+  play(options) catch e {
+    return match e {
+      StillOpen(open) => io.report(
+        2,
+        "aurora: case no. {open.seed} is adjourned, so finish that first, with no other --seed",
+      )
+      cabinet.Spoiled(spoiled) => io.report(1, "aurora: {spoiled}")
+      io.Error(error) => io.report(1, "aurora: {error}")
+    }
+  }
+
   0
 }

@@ -1,8 +1,11 @@
 // These tests run the real main on a simulated machine.
 import system { FakeStdin, FakeStdout }
-import server/scenarios { becomes_true, read_file, run_command, start_command, write_file }
+import server/scenarios {
+  CommandResult, becomes_true, main_host, read_file, run_command, start_command, write_file,
+}
 import ./aurora { Move }
 import ./helpers { Reply }
+import ./reader { rows_of }
 
 fn with_tool(scene: fn()) { scenarios.run(main, autostart: false, scene) }
 
@@ -263,6 +266,230 @@ test "a failed save is reported even if the output is lost too" with scenarios {
 test "the case is printed even if the input is lost"
     with Stdin = FakeStdin.new(""), Stdout = FakeStdout.new() {
   Stdin.read_into.answer_next(:failed(:other))
-  expect play(Options { seed: 7, keep: none }) fails io.Error { reason: :other, .. }
+  expect play(Options { seed: 7, keep: none, cabinet: none }) fails io.Error { reason: :other, .. }
   expect Stdout.out.ends_with(Night(7).case_file())
+}
+
+const spreading = "4 4 4 4 4 4 1 2"
+
+fn sit(options: Str, answers: Str) -> CommandResult {
+  run_command(options, input: answers.words().map(word => "{word}\n").join(""))
+}
+
+// Returns the case that a sitting says it has filed.
+fn filed_case(run: CommandResult) -> Text {
+  expect run.exit_code == 0 and run.stderr == "" and not run.stdout.contains("=== Account")
+  path = run.stdout.cut_text("The whole case is filed in ").1 else panic("he doesn't say where")
+  read_file(path.cut_text(".\n").0) else panic("it isn't there")
+}
+
+fn all_files() -> Map<Text, List<u8>> { main_host().edit_disk(disk => copy disk.files) }
+
+fn has_all_of(earlier: Map<Text, List<u8>>) -> Bool {
+  now = all_files()
+  earlier.all((name, contents) => now.get(name) == contents)
+}
+
+fn expect_refused(options: Str, exit_code: Int, reason: Str) {
+  before = all_files()
+  run = sit(options, spreading)
+  expect run.exit_code == exit_code and run.stdout == "" and run.stderr.contains(reason)
+  expect all_files() == before
+}
+
+test "a cabinet's first night is filed, and is the same as without one" (
+  seed: Int,
+  session: Session,
+  ending: Ending,
+) with scenarios {
+  with_tool(() => {
+    input = input_for(session, ending)
+    (played, kept) = tear(run_command("--seed {seed}", input: input).stdout)
+    filing = run_command("--seed {seed} --cabinet my/nights", input: input)
+    expect filed_case(filing) == kept
+    expect without_prompts(filing.stdout) == without_prompts(played)
+    expect not filing.stdout.contains("Press Enter")
+  })
+}
+
+test "on the second night he remembers the first, and leaves its files alone" with scenarios {
+  with_tool(() => {
+    first = filed_case(sit("--cabinet c --seed 14", spreading))
+    expect rows_of(first).last() == ("Total", "£357")
+    expect first.contains("may stay, since the car park is parked in it.")
+
+    before = all_files()
+    second = filed_case(sit("--cabinet c --seed 15 --keep copy.txt", spreading))
+    expect has_all_of(before) and read_file("copy.txt") == second
+
+    for said in [
+      "Night 2 of",
+      "Nether Sludding",
+      "R. Thrupp",
+      "JANICE",
+      "pounds, and fifty-seven more",
+      "was parked in you",
+      "may stay, until an escort is found.",
+    ] {
+      expect (said, second.contains(said)) == (said, true)
+    }
+
+    for stale in ["billowing across the lines", "clamp themselves", "with the pay machine"] {
+      expect first.contains(stale) and not second.contains(stale)
+    }
+
+    [.., ("Total", total), earlier, owing] = rows_of(second) else panic("there are no arrears")
+    expect earlier == ("Night 1   since the car park is parked in it", "£357")
+    expect owing
+      == ("Owing in all", "£{357 + (total.trim_prefix("£").to_int() else panic("no sum"))}")
+  })
+}
+
+test "the next sitting takes up an adjourned night, and no other" with scenarios {
+  with_tool(() => {
+    adjourned = sit("--cabinet c --seed 14", "1 4 quit")
+    expect rows_of(filed_case(adjourned)).last() == ("Total", "£177")
+    expect_refused("--cabinet c --seed 15", 2, "case no. 14")
+
+    resumed = sit(each("--cabinet c", "--cabinet c --seed 14"), "4 4 4 4 1 2")
+    latest = adjourned.stdout.cut_text("=== Midnight").1 else panic("it's midnight")
+    expect resumed.stdout.contains("=== Midnight{latest.cut_text("\nThe whole case").0}")
+    expect not resumed.stdout.contains("=== 11 p.m.")
+    expect filed_case(resumed) == tear(sit("--seed 14", "1 4 4 4 4 4 1 2").stdout).1
+
+    next = filed_case(sit("--cabinet c", spreading))
+    expect next.contains("\nNight 2 of")
+      and rows_of(next).count(row => row.0.starts_with("Night")) == 1
+  })
+}
+
+test "a night is the same however often it's adjourned, and so is the next" (
+  seeds: [Int; 3],
+  replies: [Reply; 8],
+  breaks: [Bool; 8],
+  quits: Bool,
+) with scenarios {
+  with_tool(() => {
+    // The second night is the one that's broken up. A color that's showing gets only a hint.
+    for folder in ["whole", "broken"] {
+      _ = sit("--cabinet {folder} --seed {seeds[0]}", "1 3 1 2 1 4 1 3")
+    }
+
+    var all = "", pending = ""
+    for at, reply in replies {
+      typed = input_for([:reply(reply)], :end_of_input)
+      if breaks[at] {
+        _ = filed_case(
+          run_command(
+            "--cabinet broken --seed {seeds[1]}",
+            input: pending + if quits { "quit\n" } else { "" },
+          )
+        )
+        pending = ""
+      }
+
+      all.add(typed)
+      pending.add(typed)
+    }
+
+    rest = input_for([], :dawn)
+    expect filed_case(run_command("--cabinet broken --seed {seeds[1]}", input: pending + rest))
+      == filed_case(run_command("--cabinet whole --seed {seeds[1]}", input: all + rest))
+    expect filed_case(sit("--cabinet broken --seed {seeds[2]}", spreading))
+      == filed_case(sit("--cabinet whole --seed {seeds[2]}", spreading))
+  })
+}
+
+test "Ctrl-C loses only the present sitting" with scenarios {
+  with_tool(() => {
+    adjourned = filed_case(sit("--cabinet c --seed 14", "1 4"))
+    before = all_files()
+    run = start_command("--cabinet c")
+    run.type_text("3\n")
+    expect becomes_true(1s, () => run.stdout().contains("=== 1 a.m."))
+    run.signal(:int)
+    expect run.wait_for_exit(1s) is not none and all_files() == before
+    expect filed_case(sit("--cabinet c", "")) == adjourned
+  })
+}
+
+test "he ignores a shopping list, and refuses a night that's been emptied" with scenarios {
+  with_tool(() => {
+    for folder in ["c", "tidy"] {
+      for seed in [14, 15] { _ = sit("--cabinet {folder} --seed {seed}", spreading) }
+    }
+
+    write_file("c/shopping.txt", "eggs\nclamp oil\n")
+    expect filed_case(sit("--cabinet c --seed 16", spreading))
+      == filed_case(sit("--cabinet tidy --seed 16", spreading))
+
+    for name in all_files().keys().filter(name => name.contains("c/night-001")) {
+      write_file(name, "")
+    }
+
+    expect_refused(
+      "--cabinet c --keep copy.txt",
+      1,
+      "night 1 is damaged: night-001-sitting-1.record",
+    )
+  })
+}
+
+test "a cabinet that's an ordinary file is refused" with scenarios {
+  with_tool(() => {
+    write_file("plain", "eggs")
+    expect_refused(each("--cabinet plain", "--cabinet plain/below"), 1, "plain")
+  })
+}
+
+test "of two sittings at once, the later is printed, and the night counts once" with scenarios {
+  with_tool(() => {
+    slow = start_command("--cabinet c --seed 7 --keep copy.txt")
+    expect becomes_true(1s, () => slow.stdout().contains("How does the aurora answer?"))
+    _ = filed_case(sit("--cabinet c --seed 14", spreading))
+    before = all_files()
+
+    slow.type_text(input_for([], :dawn))
+    expect slow.wait_for_exit(1s) == 1 and has_all_of(before)
+    kept = tear(run_command("--seed 7", input: input_for([], :dawn)).stdout).1
+    expect tear(slow.stdout()).1 == kept and read_file("copy.txt") == kept
+
+    next = filed_case(sit("--cabinet c --seed 14", "1 4"))
+    expect next.contains("\nNight 2 of") and rows_of(next).last() == ("Owing in all", "£534")
+  })
+}
+
+test "a case that can't be filed is printed once, and counts if its record was saved"
+    with scenarios {
+  with_tool(() => {
+    (denied, next_night) = each(("record", 1), ("txt", 2))
+    main_host().edit_disk(disk => disk.denied = ["c/night-001-sitting-1.{denied}"])
+    run = sit("--cabinet c --seed 14 --keep nowhere/copy.txt", spreading)
+    expect run.exit_code == 1 and run.stderr.contains("sitting-1.{denied}")
+    expect run.stderr.contains("nowhere/copy.txt")
+    expect tear(run.stdout).1 == tear(sit("--seed 14", spreading).stdout).1
+
+    main_host().edit_disk(disk => disk.denied = [])
+    expect sit("--cabinet c", "").stdout.contains("filed in c/night-00{next_night}-sitting-1.txt")
+  })
+}
+
+test "a sitting is filed even if its copy can't be kept" with scenarios {
+  with_tool(() => {
+    run = sit("--cabinet c --seed 14 --keep nowhere/copy.txt", spreading)
+    expect run.exit_code == 1 and read_file("c/night-001-sitting-1.txt") == tear(run.stdout).1
+  })
+}
+
+test "a sitting is filed, and its copy kept, even if the output is lost" with scenarios {
+  with_tool(() => {
+    run = start_command("--cabinet c --seed 7 --keep copy.txt", has_piped_output: true)
+    expect becomes_true(1s, () => run.stdout().contains("How does the aurora answer?"))
+    run.close_output()
+    run.type_text("1\n")
+    expect run.wait_for_exit(1s) == 1
+
+    kept = tear(sit("--seed 7", "1").stdout).1
+    expect read_file("copy.txt") == kept and filed_case(sit("--cabinet c", "")) == kept
+  })
 }

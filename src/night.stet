@@ -38,6 +38,11 @@ pub fn Night.answer(edit self, answer: Answer) -> Text uses nothing {
 
 pub fn Night.correspondence(self) -> Text { "{page.cover(@case, @seed)}\n{@served.join("\n")}" }
 
+// What a sitting opens with, whether the night is new or was adjourned.
+pub fn Night.latest_notice(self) -> Text {
+  "{page.cover(@case, @seed)}\n{@served[@served.size - 1]}"
+}
+
 pub fn Night.case_file(self) -> Text uses nothing {
   // Between its cover and its back page are all the notices, word for word and in order, and
   // nothing else.
