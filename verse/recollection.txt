@@ -22,12 +22,12 @@ I was not myself at daybreak. I had swallowed half a pen.
 
 # The length of the fine picks the first line.
 == recall.fine : tannoy
-You were fined {total} last night.
-| You were duly fined {total} last night.
+You were fined {total}, last night.
+| You were duly fined {total}, last night.
 | You were fined {total}, all in all, last night.
-| I remember that I fined you {total} last night.
-| You were, as you may remember, fined {total} last night.
-| I remember very well I fined you {total} last night.
+| I remember that I fined you {total}, last night.
+| You were, as you may remember, fined {total}, last night.
+| I remember very well I fined you {total}, last night.
 I have emptied the machine. It held a button and some light.
 | It is payable in person. You are here. Is money tight?
 | I have not been sent a penny, though the postman's very bright.
