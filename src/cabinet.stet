@@ -101,6 +101,10 @@ pub fn open(take folder: Path) -> Cabinet {
 // counts. Two sittings that began from the same point want the same name for it, so only one of
 // them can.
 pub fn Cabinet.file(self, shift: Night) -> Text {
+  claim if succeeds {
+    io.save_new.calls.size == 2 and io.save_new(data: shift.case_file().bytes) returned _
+  }
+
   record_name = @present.record_name()
   io.save_new("{@folder}/{record_name}", Record.of(shift).encode(record_name, @seal))
   io.save_new("{@folder}/{@present.case_name()}", shift.case_file())

@@ -75,6 +75,8 @@ spec fn is_charge(citation: Citation, hour: Int, offense: Str) -> Bool {
 }
 
 pub fn Case.new(take rng: random.Rng, take past: Memory = Memory {}) -> Case {
+  claim result.past == past
+
   // The case opens with two offenses.
   claim result.turns.is_empty() and result.ledger.citations.size == 2
   claim is_charge(result.ledger.citations[0], 0, plot.first_offense)
@@ -93,7 +95,11 @@ pub fn Case.paper(self) -> Paper { @plot.papers[@hour()] }
 pub fn Case.count(self, move: Move) -> Int { @turns.count(turn => turn.answer.move() == move) }
 
 // Returns tonight's fine so far, and those of all the earlier nights.
-pub fn Case.owing(self) -> Int { @past.arrears() + @ledger.fine }
+pub fn Case.owing(self) -> Int {
+  claim result == @past.nights.sum(night => Int(night.fine)) + @ledger.fine
+
+  @past.arrears() + @ledger.fine
+}
 
 // Returns the move that the aurora has made most often, and of those that tie, the latest.
 pub fn Case.habit(self) -> Move? {
@@ -264,7 +270,7 @@ pub fn Case.answer(edit self, answer: Answer) {
   // Those are the only changes to the ledger, and the fine moves by their prices.
   claim is_entered(@turns[@turns.size - 1], (old @ledger).citations, @ledger.citations)
   claim @ledger.fine == (old @ledger).fine + cost(@turns[@turns.size - 1])
-  claim @plot == old @plot
+  claim @plot == old @plot and @past == old @past
 
   // Once the fine has been served, it's final.
   claim if (old @turns).size >= fine_hour { identical(@ledger, old @ledger) }

@@ -67,6 +67,10 @@ fn save_case(shift: Night, file: cli.File) {
 
 // As with saving, a case that can't be filed is printed.
 fn file_case(shift: Night, opened: Cabinet) {
+  claim Cabinet.file called
+  claim if succeeds { Cabinet.file returned _ }
+  claim Cabinet.file returned _ or print_case called
+
   name = opened.file(shift) catch e {
     print_case(shift) catch _ {}
     fail e
@@ -123,24 +127,55 @@ data StillOpen { seed: Int }
 
 // Takes up the night that was adjourned, if there is one, or else begins the next.
 fn begin(seed: Int?, opened: Cabinet?) -> Night {
+  claim if succeeds { has_every_reply(result) }
+
+  // An adjourned night goes on with its own seed and answers, and with the same past.
+  claim if succeeds { result.case.past == (opened?.past else Memory {}) }
+  claim if opened?.adjourned is some(adjourned) {
+    fails == (seed is some(asked) and asked != adjourned.seed)
+      and if succeeds {
+        result.seed == adjourned.seed
+          and result.case.turns.map(turn => turn.answer) == adjourned.answers
+      }
+  }
+
   past = opened?.past else Memory {}
   adjourned = opened?.adjourned else return Night(seed else Random.below(1_000_000), past)
   if seed is some(asked) and asked != adjourned.seed { fail StillOpen { seed: adjourned.seed } }
 
   var shift = Night(adjourned.seed, past)
-  for answer in adjourned.answers { _ = shift.answer(answer) }
+  for hour, answer in adjourned.answers {
+    invariant shift.case.turns.map(turn => turn.answer) == adjourned.answers[..hour]
+
+    _ = shift.answer(answer)
+  }
+
   shift
 }
 
 fn play(options: Options) {
   // However the night ends, the case is kept, and it has every reply that he has served.
   claim after Night.new returned _ {
-    if options.keep is none { print_case called } else { io.save_new called }
+    if options.keep is none and options.cabinet is none {
+      print_case called
+    } else {
+      io.save_new called
+    }
   }
 
-  claim if succeeds { save_case returned _ or print_case returned _ }
+  claim if succeeds {
+    save_case returned _ or print_case returned _ or file_case returned _
+  }
+
+  claim if succeeds and options.keep is not none { save_case returned _ }
+  claim if succeeds and options.cabinet is not none { file_case returned _ }
+  claim before Cabinet.file(_, kept) { has_every_reply(kept) }
   claim before save_case(kept, _) { has_every_reply(kept) }
   claim before print_case(kept) { has_every_reply(kept) }
+
+  // A sitting is filed only once, and one that's refused saves nothing.
+  claim Cabinet.file.calls.size <= 1
+  claim before io.save_new(_, _, _) { begin returned _ }
 
   // It's kinder to say this at dusk than at dawn.
   if options.keep is some(file) and io.exists(file.path()) { fail io.error(file.path(), :exists) }

@@ -28,6 +28,14 @@ pub fn Memory.arrears(self) -> Int { @nights.sum(night => Int(night.fine)) }
 
 // Returns the number of the night on which an excuse was first given, or none if it's new to him.
 pub fn Memory.first_heard(self, excuse: Excuse) -> Int? {
+  // He has heard just the excuses that were given, and dates each to its earliest night.
+  claim (result is not none) == @nights.any(night => night.excuses.has(excuse))
+  claim if result is some(number) {
+    1 <= number <= @nights.size
+      and @nights[number - 1].excuses.has(excuse)
+      and every at in 0..number - 1 { not @nights[at].excuses.has(excuse) }
+  }
+
   (try @nights.find_where(night => night.excuses.has(excuse))) + 1
 }
 
@@ -45,6 +53,14 @@ pub fn Memory.tellings(self) -> Map<Joke, Int> {
 
 // Returns the regulation that he last used for this habit, however long ago.
 pub fn Memory.last_ruling(self, habit: Move) -> Ruling? {
+  claim (result is not none) == @nights.any(night => night.ruling.habit == habit)
+  claim if result is some(ruling) {
+    ruling.habit == habit and any at in 0..@nights.size {
+      @nights[at].ruling == ruling
+        and every later in at + 1..@nights.size { @nights[later].ruling.habit != habit }
+    }
+  }
+
   @nights.last_where(night => night.ruling.habit == habit)?.ruling
 }
 

@@ -1,6 +1,6 @@
 // One night's correspondence: the case, the attendant who writes it up, and all that he has served.
 import random
-import ./aurora { Answer }
+import ./aurora { Answer, Excuse }
 import ./case { Case }
 import ./memory { EarlierNight, Memory }
 import ./notices
@@ -54,6 +54,17 @@ pub fn Night.case_file(self) -> Text uses nothing {
 
 // Returns what he'll remember of this night, or none before dawn.
 pub fn Night.remembered(self) -> EarlierNight? {
+  // He remembers just what happened.
+  claim (result is not none) == @case.is_closed()
+  claim if result is some(night) {
+    night.fine == @case.ledger.fine
+      and night.color == @case.color()
+      and @case.ruling() == night.ruling
+      and every excuse: Excuse {
+        night.excuses.has(excuse) == @case.turns.any(turn => turn.answer == :appeal(excuse))
+      }
+  }
+
   EarlierNight {
     depot: @case.plot.depot,
     attendant: @case.plot.attendant,

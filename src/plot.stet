@@ -129,6 +129,27 @@ pub fn draw(edit rng: random.Rng, past: Memory = Memory {}) -> Plot {
   claim is_running_order(result.papers)
   claim every ruling: Ruling { result.rulings.has(ruling) }
 
+  // The cast never changes.
+  claim if past.nights.first() is some(first) {
+    (result.depot, result.attendant, result.driver) == (first.depot, first.attendant, first.driver)
+  }
+
+  // No other has been used less often than the one that he takes.
+  claim every other: Subplot {
+    past.nights.count(night => night.subplot == result.subplot)
+      <= past.nights.count(night => night.subplot == other)
+  }
+
+  claim every other: Defect {
+    past.nights.count(night => night.defect == result.defect)
+      <= past.nights.count(night => night.defect == other)
+  }
+
+  claim every other: Attempt {
+    past.nights.count(night => night.attempt == result.attempt)
+      <= past.nights.count(night => night.attempt == other)
+  }
+
   var places = List<Place>()
   for reach in 1..=answer_count {
     places.push(pick(edit rng, Place.all.filter(place => place.reach == reach)))

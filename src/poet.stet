@@ -72,6 +72,36 @@ spec fn is_pattern_for(at: Int, passage: Str) -> Bool {
   0 <= at < book.patterns.size and book.patterns[at].passages.any(name => name == passage)
 }
 
+// Says that none of the passage's unspent patterns has been told less often than the one at `at`.
+spec fn is_least_told(at: Int, passage: Str, spent: Set<Int>, tellings: Map<Joke, Int>) -> Bool {
+  is_pattern_for(at, passage) and every other in 0..book.patterns.size {
+    if is_pattern_for(other, passage) and not spent.has(other) {
+      (tellings.get(book.patterns[at].joke()) else 0)
+        <= (tellings.get(book.patterns[other].joke()) else 0)
+    }
+  }
+}
+
+// Returns the positions of the patterns that he may pick from.
+fn Poet.freshest(self, passage: Str) -> List<Int> {
+  claim every at in result {
+    not @spent.has(at) and is_least_told(at, passage, @spent, @tellings)
+  }
+
+  var fresh = List<Int>()
+  for at, pattern in book.patterns {
+    invariant every other in 0..at {
+      if is_pattern_for(other, passage) and not @spent.has(other) { fresh.has(other) }
+    }
+
+    invariant every other in fresh { is_pattern_for(other, passage) and not @spent.has(other) }
+
+    if pattern.passages.any(name => name == passage) and not @spent.has(at) { fresh.push(at) }
+  }
+
+  memory.least_used(fresh, at => @times_told(book.patterns[at].joke()))
+}
+
 // Composes a stanza on one of the passage's patterns that he hasn't used tonight, and of those, on
 // one that earlier nights have used least.
 pub fn Poet.compose(edit self, passage: Str, facts: [Fact] = []) -> Stanza {
@@ -80,12 +110,12 @@ pub fn Poet.compose(edit self, passage: Str, facts: [Fact] = []) -> Stanza {
   claim every at in old @spent { @spent.has(at) }
   claim every at in @spent { (old @spent).has(at) or is_pattern_for(at, passage) }
 
-  var fresh = List<Int>()
-  for at, pattern in book.patterns {
-    if pattern.passages.any(name => name == passage) and not @spent.has(at) { fresh.push(at) }
+  // None of those that he could have used has been told less often on earlier nights.
+  claim every at in @spent {
+    (old @spent).has(at) or is_least_told(at, passage, old @spent, old @tellings)
   }
 
-  freshest = memory.least_used(fresh, at => @times_told(book.patterns[at].joke()))
+  freshest = @freshest(passage)
   chosen = @rng.choice(freshest) else panic("the book has too few patterns for {passage}")
   @spent.add(chosen)
 
