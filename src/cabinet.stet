@@ -101,6 +101,7 @@ pub fn open(take folder: Path) -> Cabinet {
 // counts. Two sittings that began from the same point want the same name for it, so only one of
 // them can.
 pub fn Cabinet.file(self, shift: Night) -> Text {
+  claim io.save_new called
   claim if succeeds {
     io.save_new.calls.size == 2 and io.save_new(data: shift.case_file().bytes) returned _
   }

@@ -75,7 +75,7 @@ spec fn is_charge(citation: Citation, hour: Int, offense: Str) -> Bool {
 }
 
 pub fn Case.new(take rng: random.Rng, take past: Memory = Memory {}) -> Case {
-  claim result.past == past
+  claim result.past == past and plot.follows(result.plot, past)
 
   // The case opens with two offenses.
   claim result.turns.is_empty() and result.ledger.citations.size == 2

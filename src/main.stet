@@ -67,7 +67,7 @@ fn save_case(shift: Night, file: cli.File) {
 
 // As with saving, a case that can't be filed is printed.
 fn file_case(shift: Night, opened: Cabinet) {
-  claim Cabinet.file called
+  claim Cabinet.file called and io.save_new called
   claim if succeeds { Cabinet.file returned _ }
   claim Cabinet.file returned _ or print_case called
 
@@ -82,6 +82,8 @@ fn file_case(shift: Night, opened: Cabinet) {
 }
 
 fn keep_case(shift: Night, destination: cli.File?, opened: Cabinet? = none) {
+  claim if destination is none and opened is none { print_case called } else { io.save_new called }
+
   if opened is some(drawer) {
     file_case(shift, drawer) catch e {
       // The case has been printed, or else the output is lost, so this only has to save it.

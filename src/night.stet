@@ -65,6 +65,13 @@ pub fn Night.remembered(self) -> EarlierNight? {
       }
   }
 
+  claim if result is some(night) {
+    drawn = @case.plot
+    (night.depot, night.attendant, night.driver) == (drawn.depot, drawn.attendant, drawn.driver)
+      and (night.subplot, night.defect, night.attempt)
+        == (drawn.subplot, drawn.defect, drawn.attempt)
+  }
+
   EarlierNight {
     depot: @case.plot.depot,
     attendant: @case.plot.attendant,

@@ -124,31 +124,36 @@ fn shuffled_rulings(edit rng: random.Rng) -> List<Ruling> {
   rulings
 }
 
+// The cast never changes, and no subplot, defect or attempt has been used less often than
+// tonight's.
+pub spec fn follows(drawn: Plot, past: Memory) -> Bool {
+  nights = past.nights
+  has_first_cast = if nights.first() is some(first) {
+    (drawn.depot, drawn.attendant, drawn.driver) == (first.depot, first.attendant, first.driver)
+  } else {
+    true
+  }
+
+  has_first_cast
+    and (every other: Subplot {
+      nights.count(night => night.subplot == drawn.subplot)
+        <= nights.count(night => night.subplot == other)
+    })
+    and (every other: Defect {
+      nights.count(night => night.defect == drawn.defect)
+        <= nights.count(night => night.defect == other)
+    })
+    and every other: Attempt {
+      nights.count(night => night.attempt == drawn.attempt)
+        <= nights.count(night => night.attempt == other)
+    }
+}
+
 pub fn draw(edit rng: random.Rng, past: Memory = Memory {}) -> Plot {
   claim result.papers.size == answer_count + 1
   claim is_running_order(result.papers)
   claim every ruling: Ruling { result.rulings.has(ruling) }
-
-  // The cast never changes.
-  claim if past.nights.first() is some(first) {
-    (result.depot, result.attendant, result.driver) == (first.depot, first.attendant, first.driver)
-  }
-
-  // No other has been used less often than the one that he takes.
-  claim every other: Subplot {
-    past.nights.count(night => night.subplot == result.subplot)
-      <= past.nights.count(night => night.subplot == other)
-  }
-
-  claim every other: Defect {
-    past.nights.count(night => night.defect == result.defect)
-      <= past.nights.count(night => night.defect == other)
-  }
-
-  claim every other: Attempt {
-    past.nights.count(night => night.attempt == result.attempt)
-      <= past.nights.count(night => night.attempt == other)
-  }
+  claim follows(result, past)
 
   var places = List<Place>()
   for reach in 1..=answer_count {
