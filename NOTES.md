@@ -1,10 +1,11 @@
 # Notes
 
 ## Open questions
-- Should the old verse know that we've met? A few old jokes speak as if it were our first night, such
-  as "I have not been bowed to, that I can recall, by sky before", and from the seventh night a
-  subplot's people come back as strangers. They take their turn like any other, since he has to
-  pick what he has used least. None of them recalls a fine, color, excuse or regulation.
+- Should the old verse know that we've met? A few old jokes speak as if it were our first night,
+  such as "I have not been bowed to, that I can recall, by sky before", or the driver's "It's never
+  offered one excuse", which is true of that night alone. From the seventh night, a subplot's people
+  come back as strangers. I left them to take their turn, since he has to pick what he has used
+  least, and their words can't change without a cabinet.
 
 ## Rules that must always hold
 1. Every verse rhymes and scans when I read it aloud, whatever my total and my color.

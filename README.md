@@ -15,10 +15,18 @@ stay, and the whole case prints out. A night takes eight answers, and is best re
     tmp/main                              # a new night
     tmp/main --seed 14                    # case no. 14
     tmp/main --seed 14 --keep case.txt    # saves the case in a new file, instead of printing it
+    tmp/main --cabinet nights             # one long correspondence, filed in the folder nights/
 
 Answer with `1` to `4`, or `appeal`, `apologize`, `color` or `spread`. You can also name a color, as
 in `mauve`, or `quit`. The seed picks the cast, the jokes, the order of the paperwork and one of six
 subplots. Your answers decide how the subplot ends, and which kind of regulation he finds.
+
+With `--cabinet`, type the same command each time. He remembers your fines, your excuses, the color
+that you left in and the regulation that let you stay, and tells the jokes that you've heard least.
+If you quit, the next sitting takes up that night. Each sitting adds its case, such as
+night-002-sitting-1.txt, which is yours to read, edit or take away, and a .record file, which is
+his. He refuses to begin if a record that he needs is damaged or missing. The record is saved first,
+so a crash between the two saves keeps the night but loses its case.
 
 ## How sure it is
 
@@ -39,28 +47,41 @@ subplots. Your answers decide how the subplot ends, and which kind of regulation
   and reading the lists in words/, are only tested.
 - *His memory.* He forgets no answer, and his list of excuses has just those that you gave. Quoting
   them is only tested.
+- *Earlier nights.* A night is remembered just if it reached dawn, with its own fine, last color,
+  regulation and excuses. What you owe is the sum of the remembered fines and tonight's. An excuse
+  is old just if a remembered night has it, and is dated to the first that does. The cast is the
+  first night's, and the regulation is never the one that he last used for that habit. Writing those
+  memories to the cabinet, reading each back once, and putting them into words are only tested.
+- *Adjourning.* A night is taken up with the seed and answers in its record, and is refused just if
+  `--seed` names another. That it then comes out word for word the same is only tested.
 - *The schedule* has each kind of paper once, begins the subplot before it ends it, and closes with
   the fine, the summons and the search. At dawn there's always a regulation, for a move that you
   made at least as often as any other. Writing those papers, and settling a tie, are only tested.
 - *His register* (plain, stirred, rapt) starts plain, never drops or skips, and is rapt by the
   summons. That the verse follows it is only tested.
-- *Fresh jokes.* Each stanza crosses off one of its passage's patterns that he hadn't yet used. That
-  no line repeats, and that he never runs out, are only tested.
-- *The kept case.* If the program ends without an error, it has printed or saved the case, which has
-  every notice on file, word for word and in order, and every reply is on file. If the input or the
-  output fails, it still tries to keep the case, and if saving fails, it tries to print. Ctrl-C
+- *Fresh jokes.* Each stanza crosses off one of its passage's patterns that he hadn't yet used that
+  night, and none of the others has a lower count from earlier nights. Nor has any other subplot,
+  second offense or clamping attempt been used on fewer nights than the one that he takes. Keeping
+  the stanzas' counts, the choice of lines within a stanza, that no line repeats, and that he never
+  runs out, are only tested.
+- *The kept case.* If the program ends without an error, it has printed, saved or filed the case,
+  which has every notice on file, word for word and in order, and every reply is on file. If the
+  input or the output fails, it still tries to keep the case, and if saving or filing fails, it
+  tries to print. A sitting is filed at most once, and one that's refused saves nothing. Ctrl-C
   keeps nothing. That the screen showed the same words during play is only tested.
 
 These proofs begin once an answer has reached the case. That it's the one you typed is only tested.
 
 **Checked by the compiler**
-- A night depends on nothing but its seed and your answers.
-- The only call that writes a file is one that refuses to replace another.
+- A night depends on nothing but its seed, your answers and his memory of earlier nights.
+- The only call that writes a file is one that refuses to replace another, and none removes one.
 
 **Checked at run time**
 - Each stanza is checked for rhyme and meter as it's made. It's proved that no stanza gets round
   that check, and that it covers every line and every pair that the form rhymes. If no wording
   passed, or a passage ran out of patterns, the program would stop.
+- Each record that he needs is checked against a checksum of its contents, its name and the night
+  before. That catches accidents, but not a forger.
 
 **Tested**
 - Every pattern rhymes and scans with every offense, price, total, excuse, color, time and name that
@@ -69,9 +90,9 @@ These proofs begin once an answer has reached the case. That it's the one you ty
 - Every pattern that gives a price says the right one, for the whole tariff. In generated nights, an
   account that's kept from the verse alone agrees with each printed figure, each "Fine to date", the
   itemized fine and the back page.
-- Every total from £13 to £690, in every couplet that he can make of it, is heard as that sum, and
-  not as pounds and pence. Over 600 seeds, each of a night's ten citations takes every price in the
-  tariff.
+- Every total from £13 to £690, in every couplet that he can make of it that night or the next, is
+  heard as that sum, and not as pounds and pence. Over 600 seeds, each of a night's ten citations
+  takes every price in the tariff.
 - In generated nights he never gives the aurora a color that it isn't, and his last stanza names the
   one that it is. No pattern has a fixed color for it where it could be another. These tests know
   the colors by the names that he and the player use, and are told which phrases are about scenery.
@@ -91,6 +112,16 @@ These proofs begin once an answer has reached the case. That it's the one you ty
 - In generated sessions, with nonsense and quitting, the case that's printed or saved is just what
   was shown. A crash or a failing disk never leaves part of a case under its name. Whichever read
   or write fails during play, the case is saved as far as it got.
+- Without a cabinet, 200 nights are word for word what they were before there was one. A cabinet's
+  first night is the same as without one, in generated sessions.
+- In generated runs of nights, what he recalls at ten, the arrears, and every sign of an old excuse
+  agree with what the earlier nights printed. Stanzas take their turn, no night repeats a line, and
+  the seed gives the prices, answers and running order that it would alone. The searches above for a
+  passage that runs out are of first nights. A later night asks for each new passage at most once.
+- A generated night, and the one after it, are the same wherever it's adjourned. A record is refused
+  if it's cut short or any one bit changes. A power cut or a failing disk, at any point in filing,
+  leaves the night counted once or not at all, and the earlier files as they were. Of two sittings
+  at once, only one counts. test/cabinet.sh plays a hundred nights with the built program.
 
 All of the rhyme and meter checks trust the pronunciations in words/, which were written by hand.
 
@@ -101,3 +132,7 @@ word to words/stresses.txt, and to words/rhymes.txt if it ends a line. The tests
 limps or has no rhyme. Write the aurora's color as `{color}`, and list any other thing's under
 `scenery` in src/reader.tests. If you change which passages he writes when, run
 slow/every_night.stet too.
+
+A cabinet outlives new verse. He knows a pattern by its first line, so one whose first line changes
+counts as new, and a night that's adjourned at the time is taken up in the new words. If you change
+a first night's verse on purpose, renew the checksum at the end of src/night.tests.
