@@ -1,11 +1,9 @@
 # Notes
 
 ## Open questions
-- Should the old verse know that we've met? A few old jokes speak as if it were our first night,
-  such as "I have not been bowed to, that I can recall, by sky before", or the driver's "It's never
-  offered one excuse", which is true of that night alone. From the seventh night, a subplot's people
-  come back as strangers. I left them to take their turn, since he has to pick what he has used
-  least, and their words can't change without a cabinet.
+- May I give the same excuse twice in a night? Choosing makes that possible, even by a plain `1`
+  when the menu comes round to one that I've named, and the ticket doesn't say. He takes it down and
+  charges for it like any other. But he mustn't tell a joke twice, so he has new verse for it.
 
 ## Rules that must always hold
 1. Every verse rhymes and scans when I read it aloud, whatever my total and my color.
@@ -24,6 +22,8 @@
    recalls no fine, color, excuse or regulation that wasn't mine.
 10. A night comes out word for word the same, however often I adjourn it.
 11. Nothing in the cabinet is ever overwritten or removed.
+12. The excuse that he takes down is the one that I chose.
+13. Choosing an excuse never changes what an appeal costs.
 
 ## Other rules
 - His accent is British, and decides what rhymes and scans: "been" rhymes with "Fourteen", and
@@ -41,6 +41,13 @@
 - An excuse is quoted two hours later if the night lasts, and always at dawn. The forklift driver
   takes up the first excuse, and the summons quotes the latest.
 - The excuse and the apology on offer change every hour. Each spread reaches farther than the last.
+- One of twelve words after `appeal` or `1` chooses an excuse, as that hour's appeal. The one on
+  offer hasn't then been given, and later hours offer what they would have.
+- Anything else after `appeal` or `1` gets a hint that lists the words. The help at ten o'clock
+  shows how to choose. Both fit in 80 columns.
+- If I give an excuse again in one night, he says that he has heard it tonight, instead of rebutting
+  it. Each giving is cited, quoted two hours later and listed on the back page, but he reviews the
+  excuse only once at dawn. The menu and the back page mark only those from earlier nights.
 - The colors are green, red, blue, pink, gold, white and mauve. Purple and violet count as mauve,
   and yellow as gold. The aurora can't change to the color that it is.
 - The ten o'clock announcement says green. The last stanza echoes it, with its owner, its curtain

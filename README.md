@@ -28,6 +28,8 @@ night-002-sitting-1.txt, which is yours to read, edit or take away, and a .recor
 his. He refuses to begin if a record that he needs is damaged or missing. The record is saved first,
 so a crash between the two saves keeps the night but loses its case.
 
+The old jokes stay as they are on later nights, even where they speak as if you hadn't met.
+
 ## How sure it is
 
 **Proved**
