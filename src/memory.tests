@@ -246,6 +246,11 @@ test "he recalls the fine, the color and the regulation, and why that has lapsed
   expect recalled[4].starts_with("but ") and recalled[5].contains("lapsed")
 }
 
+test "he says who listed the lost property" {
+  recalled = recollection(typed([(14, "2 2 2 2 2 2 2 2"), (15, "")])[1])
+  expect recalled[3].contains("unclaimed, and handed in, and i'd listed you with gloves")
+}
+
 // How a listener knows which regulation he means.
 table telltale(grounds: Str) -> Str {
   "until its appeal is heard"          => "your appeal was heard"

@@ -92,7 +92,7 @@ and I saved a seat, and paid your fare, and there was none of "us".
 
 == stayed.lost_property : tannoy
 I had let you be lost property, unclaimed, and handed in,
-and were listed with the gloves, the teeth and someone's violin.
+and I'd listed you with gloves, some teeth and someone's violin.
 
 == lapse.lost_property : tannoy
 But a thing is only lost if we can't tell where it has gone,
