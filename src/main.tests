@@ -1,4 +1,5 @@
 // These tests run the real main on a simulated machine.
+import crc
 import system { FakeStdin, FakeStdout }
 import server/scenarios {
   CommandResult, becomes_true, main_host, read_file, run_command, start_command, write_file,
@@ -491,5 +492,17 @@ test "a sitting is filed, and its copy kept, even if the output is lost" with sc
 
     kept = tear(sit("--seed 7", "1").stdout).1
     expect read_file("copy.txt") == kept and filed_case(sit("--cabinet c", "")) == kept
+  })
+}
+
+// The program wrote these before an excuse could be chosen: a night, and two hours of the next.
+const old_cabinet: [(Str, Str)] = embed "../test/old_cabinet/"
+
+// The checksum is of the case that it went on to file, with the lost property couplet mended. It
+// has to be taken afresh whenever that night's verse is meant to change.
+test "an old cabinet opens, and goes on word for word as it would have" with scenarios {
+  with_tool(() => {
+    for (name, contents) in old_cabinet { write_file("c/{name}", contents) }
+    expect crc.crc32(0, filed_case(sit("--cabinet c", "1 1 1 1 1 1"))) == 1_189_429_022
   })
 }
