@@ -160,6 +160,12 @@ pub fn Case.excuses(self) -> List<Excuse> {
   @turns.filter_map(turn => if turn.answer is :appeal(excuse) { excuse } else { none })
 }
 
+// Says whether the latest answer is an excuse that had already been given tonight.
+pub fn Case.is_repeating(self) -> Bool {
+  excuse = @excuse_at(@hour()) else return false
+  any hour in 1..@hour() { @excuse_at(hour) == excuse }
+}
+
 pub fn Case.register(self) -> Register {
   // He starts out plain, and however meek the aurora has been, he's in raptures by the time that he
   // summons the Sun.

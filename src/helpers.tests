@@ -4,12 +4,15 @@ import ./case { Case }
 import ./plot { Attempt, Defect, Subplot }
 
 // All that a player can answer.
-pub type Reply = appeal | apologize | color | spread | named(Color)
+pub type Reply = appeal | apologize | color | spread | named(Color) | chosen(Excuse) | repeated
 
-// If the color that's named is showing already, the player takes the one on offer.
+// If the color that's named is showing already, the player takes the one on offer. The same goes if
+// there's no excuse yet to repeat.
 pub fn answer_for(case: Case, reply: Reply) -> Answer {
   match reply {
     :appeal => case.offer(:appeal)
+    :chosen(excuse) => :appeal(excuse)
+    :repeated => case.excuses().last().map(excuse => Answer.appeal(excuse)) else case.offer(:appeal)
     :apologize => case.offer(:apologize)
     :spread => case.offer(:spread)
     :named(color) if color != case.color() => :color(color)

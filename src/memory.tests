@@ -2,6 +2,7 @@
 import ./aurora { Color, Excuse }
 import ./book { Pattern }
 import ./helpers { Reply, answer_for }
+import ./lexicon
 import ./menu
 import ./night { Night }
 import ./reader { couplets, heard_colors, heard_sum, read_notice, rows_of }
@@ -189,7 +190,7 @@ test "no stanza is used twice more than another that he could have picked" (visi
     remark.rapt warning.open warning.precedent warning.close clamping.open witness.open
     witness.sighting fine.open fine.dry fine.grand fine.struck summons.address summons.charge
     summons.excuse summons.close search.open search.dead_end review.open farewell recall.greeting
-    recall.color recall.close lapse.enclosure
+    recall.color recall.close lapse.enclosure repeat
     """
   for passage in passages.words() {
     var used = List<Text>()
@@ -307,18 +308,26 @@ fn expect_old_excuses(visits: [Visit]) -> List<Int> {
     var shift = next_night(nights, visit.seed), evidence = List<Text>(), given = List<Text>()
     for reply in visit.replies {
       question = menu.question(shift.case)
-      plea = between(question, "Appeal: \"", "\"")
-      first = first_given.get(plea)
+      offered = between(question, "Appeal: \"", "\"")
       marked = question.lines().filter(line => line.ends_with(" (heard before)"))
-      expect marked.map(line => between(line, "\"", "\"")) == listed_if(first is not none, plea)
+      expect marked.map(line => between(line, "\"", "\""))
+        == listed_if(first_given.has(offered), offered)
 
       notice = shift.answer(answer_for(shift.case, reply))
-      if reply != :appeal { continue }
+      if reply is not :appeal | :chosen(_) | :repeated { continue }
 
+      plea: Text = match reply {
+        :chosen(named) => aurora.plea(named)
+        :repeated => given.last() else offered
+        else => offered
+      }
+
+      (first, is_repeat) = (first_given.get(plea), given.has(plea))
       excuse = Excuse.all.first_where(row => aurora.plea(row) == plea) else panic("no such plea")
       reaction = read_notice(notice).parts[0].paragraphs[0][..2]
-      expect is_from(reaction, "appeal.{excuse.name}") == (first is none)
-      expect is_from(reaction, "again.{excuse.name}") == (first is not none)
+      expect is_from(reaction, "appeal.{excuse.name}") == (first is none and not is_repeat)
+      expect is_from(reaction, "again.{excuse.name}") == (first is not none and not is_repeat)
+      expect is_from(reaction, "repeat") == is_repeat
 
       note = if first is some(night) { " (first: night {night})" } else { "" }
       evidence.push("{plea}\"{note}")
@@ -368,7 +377,13 @@ test "in three nights of appeals, he has heard half of them or more" (second: In
   }
 }
 
-test "however he answers an old excuse, he says that he has heard it" {
-  patterns = patterns_of("again.{each(Excuse.all).name}")
-  expect patterns.size > 0 and patterns.all(pattern => pattern.lines[0][0].contains(" heard "))
+test "one excuse will do for every hour of every night" (seeds: [Int; 3], excuse: Excuse) {
+  visits = seeds.map(seed => Visit { seed, replies: [Reply.chosen(excuse); 8] })
+  expect expect_old_excuses(visits) == [0, 8, 8]
+}
+
+test "however he answers an old or repeated excuse, he says that he has heard it" {
+  patterns = patterns_of(each("repeat", "again.{each(Excuse.all).name}"))
+  expect patterns.size > 0
+    and patterns.all(pattern => lexicon.words(pattern.lines[0][0]).has("heard"))
 }

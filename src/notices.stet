@@ -54,6 +54,7 @@ fn color_change(edit poet: Poet, case: Case, color: Color) -> Stanza {
 
 fn reaction(edit poet: Poet, case: Case, turn: Turn) -> Stanza {
   match turn.answer {
+    :appeal(excuse) if case.is_repeating() => poet.compose("repeat", [facts.excuse(excuse)])
     :appeal(excuse) if case.past.has_heard(excuse) =>
       poet.compose("again.{excuse.name}", [facts.excuse(excuse)])
     :appeal(excuse) => poet.compose("appeal.{excuse.name}")
@@ -77,7 +78,7 @@ fn reply(edit poet: Poet, case: Case, turn: Turn) -> Section {
 
   earlier = case.hour() - evidence_delay
   if case.excuse_at(earlier) is some(excuse) {
-    passage = "evidence.{turn.answer.move().name}"
+    passage = "evidence.{if case.is_repeating() { "repeat" } else { turn.answer.move().name }}"
     stanzas.push(poet.compose(passage, [facts.excuse(excuse), facts.time(earlier)]))
   }
 
@@ -177,8 +178,9 @@ fn summons(edit poet: Poet, case: Case) -> Section {
   Section { title: "Summons to the Sun, as Registered Keeper", paragraphs: [sonnet] }
 }
 
+// Takes each excuse once, however often it was given.
 fn review_of_evidence(edit poet: Poet, case: Case) -> Section {
-  excuses = case.excuses()
+  excuses = Set.of(case.excuses())
   opening = if excuses.is_empty() { "review.no_excuse" } else { "review.open" }
   var stanzas: List<Stanza> = [poet.compose(opening)]
   for excuse in excuses { stanzas.push(poet.compose("review.{excuse.name}")) }

@@ -150,14 +150,15 @@ fn after_one_night(seed: Int) -> Memory {
 test "every pattern in the book turns up in some night" {
   set_time_limit(120s)
   var seen = Set<Int>()
-  for seed in 0..2000 {
+  for seed in 0..2020 {
     var rng = random.stream(seed, 2), poet = Poet(random.stream(seed, 1))
     past = if seed < 1500 { Memory {} } else { after_one_night(seed / 3) }
     var played = Case(random.stream(seed, 0), past)
     favorite = Move.all[seed % 4]
     _ = notices.write(edit poet, played)
     while not played.is_closed() {
-      played.answer(played.offer(if rng.chance(0.7) { favorite } else { Move.all[rng.below(4)] }))
+      move = if rng.chance(0.7) { favorite } else { Move.all[rng.below(4)] }
+      played.answer(if seed < 2000 { played.offer(move) } else { answer_for(played, :repeated) })
       _ = notices.write(edit poet, played)
     }
 
@@ -209,7 +210,7 @@ test "each hour's verse is in that hour's register" (seed: Int, replies: [Reply;
   var registers: List<Register> = [:plain], glow = 0
   for reply in replies {
     glow += match reply {
-      :appeal | :apologize => 2
+      :appeal | :chosen(_) | :repeated | :apologize => 2
       :color | :named(_) => 3
       :spread => 4
     }
@@ -255,8 +256,8 @@ test "the subplot and its coda follow the answer in its last hour" (
     played.answer(answer_for(played, reply))
     asked.append(passages_asked(played))
     if played.paper() == :resolution {
-      outcome =
-        "{played.plot.subplot.name}.{if reply is :appeal | :apologize { "meek" } else { "bold" }}"
+      is_meek = reply is :appeal | :chosen(_) | :repeated | :apologize
+      outcome = "{played.plot.subplot.name}.{if is_meek { "meek" } else { "bold" }}"
     }
   }
 
@@ -275,7 +276,7 @@ test "the regulation in the verse is the one that the case finds" (seed: Int, re
 // The passages in which he goes back over the night, by how their names begin.
 const recollections = [
   "color.again", "apology.refused", "evidence", "remark", "review", "summons.excuse",
-  "summons.apologize", "summons.color", "summons.spread",
+  "summons.apologize", "summons.color", "summons.spread", "repeat",
 ]
 
 const counts = [
@@ -287,7 +288,7 @@ const counts = [
 fn fair_counts(replies: [Reply]) -> List<Text> {
   var fair: List<Text> = ["at once", "once more", "a marble once", "half of my life"]
   if replies is [.., :apologize, :apologize] { fair.push("two in quick succession") }
-  if replies is [.., :appeal, _, _] { fair.push("two hours ago") }
+  if replies is [.., :appeal | :chosen(_) | :repeated, _, _] { fair.push("two hours ago") }
   if replies.count(reply => reply == :apologize) >= replies.size / 2 {
     fair.push("sorry half the night")
   }
@@ -426,6 +427,18 @@ test "no passage can run out, however the aurora goes back through its colors" {
   })
 
   expect ways == 4111
+}
+
+// One excuse that hasn't been given stands for all of those, and the latest for those that have.
+test "no passage can run out, however the aurora repeats its excuses" {
+  set_time_limit(120s)
+  ways = count_stocked(0, 8, played => {
+    var answers: List<Answer> = [played.offer(:appeal), played.offer(:spread)]
+    answers.push_unique(answer_for(played, :repeated))
+    answers
+  })
+
+  expect ways == 3281
 }
 
 test "no passage can run out when named colors mix with moves" (seed: Int, replies: [Reply; 8]) {

@@ -84,9 +84,43 @@ I have had the same from Sweden, and I've had it from the Moon.
 I have telephoned the embassy. A man called Lars was there.
 He has seen you, he is fond of you, but says that you are air.
 
+# What he says instead, to an excuse that he has already had tonight. It may have been at any hour,
+# and any number of times. A night can need seven of these.
+
+== repeat : tannoy
+{Excuse}. I've heard that one tonight. From you.
+I have put a ditto under it, and clamped the ditto too.
+
+I have heard that one tonight. You may recall me: torch, and cap.
+If it's meant to be an echo, there's no canyon on my map.
+
+{Excuse}? I heard. I haven't left the yard.
+Do you think you get a coffee when you've filled a little card?
+
+I have heard that one already, and the ink is barely dry.
+I had thought repeats were only on the other kind of Sky.
+
+{Excuse}, I heard, this very shift, and so
+I refer you to the answer that I gave some time ago.
+
+I have heard that plea tonight. It's only driven round the block,
+then come back in, wearing glasses, to reset the parking clock.
+
+I have heard it, and the carbon from before is still in place,
+so I'll simply press much harder, with a disappointed face.
+
+{Excuse}. I heard. The bollards heard. The cones
+have been saying it along with you, in low, embarrassed tones.
+
+I have heard that one tonight, and I shall not be worn away,
+as a cliff I knew at Whitby, with a tea shop, used to say.
+
+{Excuse}. I've heard that since I came on shift.
+It's begun to grow upon me, like the music in a lift.
+
 # An excuse comes back two hours later, to be set against whatever the aurora is doing then.
 
-== evidence.appeal evidence.apologize evidence.color evidence.spread : tannoy
+== evidence.appeal evidence.repeat evidence.apologize evidence.color evidence.spread : tannoy
 {Then}, according to the notebook in my hat,
 {excuse}. I haven't yet forgotten that.
 
@@ -108,6 +142,17 @@ I shall put the new one with it, on what's now become a pile.
 
 It is odd, since {excuse} two hours ago.
 When you've settled on a favorite, be sure to let me know.
+
+# The aurora is repeating an excuse, which may or may not be the one that he quotes.
+== evidence.repeat : tannoy
+On the record, {excuse}. And there it sits,
+on a record that is shaping up to be your Greatest Hits.
+
+You have sworn that {excuse}. I'll say this much:
+when you've parted with a story, you do like to keep in touch.
+
+I have checked, and "{excuse}" is on a page
+that's been thumbed so much since ten o'clock it's going soft with age.
 
 == evidence.apologize : tannoy
 But if {excuse}, as earlier you swore,

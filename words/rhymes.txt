@@ -31,7 +31,7 @@ are czar
 around found ground pound sound=unsound unbound wound
 arrived survived
 ask flask
-atones cones thrones
+atones=tones cones thrones
 away=way bay day=today display gray may pay say sleigh stay they
 b=be c=sea=see dundee fee free he me plea she tea thee three v
 back black slack track
@@ -74,6 +74,7 @@ but hut shut
 came claim flame frame name same shame
 campaign=pane chain plain=plane rain=terrain spain
 began can man plan van
+cap map
 cars stars
 case deface=face place space
 cash dash
@@ -89,7 +90,7 @@ child mild
 chin in thin violin
 chips skips
 clamp damp lamp ramp stamp
-clock=o'clock frock lock shock
+block clock=o'clock frock lock shock
 code load road
 come mum
 complete eat feet heat meet neat receipt sheet street
@@ -145,6 +146,7 @@ grounds pounds
 have lav
 hem them
 him pym
+hits sits
 horse remorse
 hour sour
 ice precise twice
@@ -158,6 +160,7 @@ loose produce puce use
 match patch
 means nectarines
 mouth south
+much touch
 gone on swan
 pales wales
 passions rations

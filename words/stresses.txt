@@ -225,3 +225,8 @@ STRICT.est SUN.day SUP.per SWAL.lowed SWITCH TAM.pered TASTE TEL.e.~scopes TEST.
 AC.tions BAR.row BOT.tles col.LAPSE col.LECT DEP.ots DROPS HO.~bart in.FORMED KNOWS LAND.ed LAP
 MISSED O.pened OS.lo ~o.ver.STAYED re.CITE re.CY.cling's re.PLIED ROCK.et ~she'd SNOW.~ball SONG
 SPADE TAIL TOUR.ing un.LESS WAGS
+
+# Repeated excuses
+BARE.ly be.GUN BLOCK CAN.yon CAR.bon CLIFF COF.fee ~dis.ap.POINT.ed DIT.to DRIV.en
+em.BAR.rassed FAR.ther GREAT.est HARD.er HITS MAP MU.sic PART.ed PRESS re.PEATS re.SET SAY.ing SHAP.ing
+SHOP SITS SWORN THUMBED TONES TOUCH WHIT.by WORN
