@@ -36,6 +36,22 @@ pub table plea(excuse: Excuse) -> Str {
   :diplomat  => "I have Norwegian diplomatic plates."
 }
 
+// The word of its plea that the player chooses an excuse by.
+pub table keyword(excuse: Excuse) -> Str {
+  :loading   => "dropping"
+  :wind      => "wind"
+  :airborne  => "ground"
+  :ancient   => "lines"
+  :sister    => "sister"
+  :breakdown => "broken"
+  :friend    => "comet"
+  :sign      => "sign"
+  :change    => "change"
+  :god       => "god"
+  :charged   => "particles"
+  :diplomat  => "plates"
+}
+
 pub table Apology | manner: Str                         | offense: Str {
   bow             | "with a low bow"                    | "curtsying across a lane"
   skywriting      | "in writing, across the sky"        | "putting up unlicensed signs"

@@ -6,7 +6,7 @@ import server/scenarios {
 }
 import ./aurora { Move }
 import ./helpers { Reply }
-import ./reader { rows_of }
+import ./reader { read_notice, rows_of }
 
 fn with_tool(scene: fn()) { scenarios.run(main, autostart: false, scene) }
 
@@ -48,6 +48,8 @@ type Session = List<Typed> where it.size <= 10
 fn input_for(session: Session, ending: Ending) -> Text {
   lines = session.map(typed => match typed {
     :reply(:named(color)) => "{color.name}\n"
+    :reply(:chosen(excuse)) => "appeal {aurora.keyword(excuse)}\n"
+    :reply(:repeated) => "1 plates\n"  // It's a repeat from the second time on.
     :reply(move) => "{move}\n"
     :nonsense => "what\n"
   })
@@ -504,5 +506,118 @@ test "an old cabinet opens, and goes on word for word as it would have" with sce
   with_tool(() => {
     for (name, contents) in old_cabinet { write_file("c/{name}", contents) }
     expect crc.crc32(0, filed_case(sit("--cabinet c", "1 1 1 1 1 1"))) == 1_189_429_022
+  })
+}
+
+// Commas separate the lines that are typed.
+fn type_lines(options: Str, lines: Str) -> CommandResult {
+  run_command(options, input: lines.replace(", ", "\n") + "\n")
+}
+
+fn case_14(lines: Str) -> Text { tear(type_lines("--seed 14", lines).stdout).1 }
+
+// Returns the verse of each part of a case that has this title, in lower case.
+fn verse_under(kept: Str, title: Str) -> List<Text> {
+  kept.cut_text("\n=== Evidence").0
+    .split_text("\n=== ")[1..]
+    .flat_map(notice => read_notice(notice).parts)
+    .filter(part => part.title.starts_with(title))
+    .map(part => part.paragraphs.flat_map(lines => lines).join(" ").lower_ascii())
+}
+
+fn evidence_in(kept: Str) -> List<Text> {
+  back_page = kept.cut_text("=== Evidence").1 else panic("there's no back page")
+  back_page.cut_text("\n\n").0.lines()[1..].map(line => "{line}")
+}
+
+const after_plates = "4, 4, 4, 4, 4, 4, 2"
+
+test "the excuse that I choose is taken down, and the one that I pass over isn't" with scenarios {
+  with_tool(() => {
+    kept = case_14("appeal plates, {after_plates}")
+    eleven = kept.split_text("\n=== ")[2]
+    expect eleven.contains(`Your answer:  Appeal: "I have Norwegian diplomatic plates."`)
+    expect rows_of(eleven)[0] == ("Cited: posing as a Nordic state", "£20")
+
+    expect verse_under(kept, "IN REPLY")[2].contains("diplomatic plates")
+    for title in ["WITNESS STATEMENT OF JANICE", "SUMMONS", "REVIEW"] {
+      expect verse_under(kept, title)[0].contains("diplomatic plates")
+    }
+
+    expect evidence_in(kept) == [`11 p.m.   "I have Norwegian diplomatic plates."`]
+    expect not kept.contains("God") and rows_of(kept).last() == ("Total", "£357")
+
+    for line in ["1 plates", "  APPEAL   Plates."] {
+      expect case_14("{line}, {after_plates}") == kept
+    }
+  })
+}
+
+test "naming the excuse that's on offer is the same as taking it" with scenarios {
+  with_tool(() => {
+    expect case_14("appeal god, {after_plates}") == case_14("1, {after_plates}")
+  })
+}
+
+test "chosen excuses mix with offered ones" with scenarios {
+  with_tool(() => {
+    kept = case_14("appeal wind, 1, appeal particles, 4, 4, 4, 4, 2")
+    expect evidence_in(kept) == [
+      `11 p.m.   "I was blown here by the solar wind."`,
+      `Midnight  "I am waiting for a friend. He is a comet."`,
+      `1 a.m.    "My particles were charged before I came."`,
+    ]
+    expect verse_under(kept, "WITNESS STATEMENT OF JANICE")[0].contains("blown here by the wind")
+    expect verse_under(kept, "SUMMONS")[0].contains("charged before you came")
+    expect rows_of(kept).last() == ("Total", "£357")
+  })
+}
+
+test "the menu may come round to an excuse that I've named, and I can give it again"
+    with scenarios {
+  with_tool(() => {
+    kept = case_14("appeal comet, 1, 4, 4, 4, 4, 4, 2")
+    expect evidence_in(kept) == [
+      `11 p.m.   "I am waiting for a friend. He is a comet."`,
+      `Midnight  "I am waiting for a friend. He is a comet."`,
+    ]
+    expect rows_of(kept).last() == ("Total", "£357")
+  })
+}
+
+test "an excuse that he doesn't know gets a hint, and doesn't use up the hour" with scenarios {
+  with_tool(() => {
+    run = type_lines("--seed 14", "appeal tartan, appeal red, appeal wind plates, quit")
+    (played, kept) = tear(run.stdout)
+    words = "dropping wind ground lines sister broken comet sign change god particles plates"
+    expect played.count("\n{words}\n") == 3
+    expect kept == case_14("quit") and evidence_in(kept) == ["No excuse was offered."]
+  })
+}
+
+test "change is a color by itself, and an excuse after appeal" with scenarios {
+  with_tool(() => {
+    kept = case_14("change, appeal change, quit")
+    [_, _, eleven, midnight, ..] = kept.split_text("\n=== ") else panic("it's midnight")
+    expect eleven.contains("Your answer:  Change color to")
+    expect midnight.contains(`Your answer:  Appeal: "I had only gone to get some change."`)
+    expect rows_of(midnight)[0].0 == "Cited: tendering a shooting star"
+    expect rows_of(kept).last() == ("Total", "£177")
+  })
+}
+
+test "the cabinet keeps the excuse that I chose, and not the one on offer" with scenarios {
+  with_tool(() => {
+    _ = filed_case(type_lines("--cabinet c --seed 14", "appeal plates, quit"))
+    expect filed_case(type_lines("--cabinet c --seed 14", after_plates))
+      == case_14("appeal plates, {after_plates}")
+
+    second = filed_case(type_lines("--cabinet c --seed 15", "appeal plates, appeal god, quit"))
+    [plates, god] = verse_under(second, "IN REPLY") else panic("he replies twice")
+    expect plates.contains("heard") and plates.contains("plates") and not god.contains("heard")
+    expect evidence_in(second) == [
+      `11 p.m.   "I have Norwegian diplomatic plates." (first: night 1)`,
+      `Midnight  "I am just an Act of God."`,
+    ]
   })
 }

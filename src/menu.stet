@@ -1,5 +1,5 @@
 // The hourly question, and what a line typed in answer to it means.
-import ./aurora { Answer, Color, Move }
+import ./aurora { Answer, Color, Excuse, Move }
 import ./case { Case }
 import ./page
 
@@ -7,6 +7,7 @@ import ./page
 pub type Choice = answer(Answer) | quit | retry(Text)
 
 const help = "Type 1 to 4, or appeal, apologize, color, spread, a color's name or quit."
+const excuse_help = `To choose an excuse, add its word, as in "appeal wind". "appeal ?" lists them.`
 
 pub fn question(case: Case) -> Text {
   var text = "\nHow does the aurora answer?\n"
@@ -16,7 +17,7 @@ pub fn question(case: Case) -> Text {
     text.add("  {at + 1}  {page.describe(offer)}{if is_old { " (heard before)" } else { "" }}\n")
   }
 
-  if case.hour() == 0 { text.add("{help}\n") }
+  if case.hour() == 0 { text.add("{help}\n{excuse_help}\n") }
   text
 }
 
@@ -38,6 +39,15 @@ fn color_named(name: Str) -> Color? {
   }
 }
 
+fn choose_excuse(word: Str) -> Choice {
+  if Excuse.all.first_where(excuse => aurora.keyword(excuse) == word) is some(chosen) {
+    return :answer(:appeal(chosen))
+  }
+
+  words = Excuse.all.map(excuse => aurora.keyword(excuse)).join(" ")
+  :retry("His form has room after \"appeal\" for just one of these:\n{words}")
+}
+
 pub fn interpret(case: Case, line: Str) -> Choice {
   // The book has patterns for six returns to a color, and staying the same would make a seventh.
   claim result != :answer(:color(case.color()))
@@ -45,6 +55,10 @@ pub fn interpret(case: Case, line: Str) -> Choice {
   phrase = line.lower_ascii().words().list().join(" ").trim_suffix(".").replace("colour", "color")
   if phrase is "quit" | "q" { return :quit }
   if move_named(phrase) is some(move) { return :answer(case.offer(move)) }
+
+  if phrase.cut(' ') is (first_word, some(rest)) and move_named(first_word) == :appeal {
+    return choose_excuse(rest.trim())
+  }
 
   // What's left may be a color, alone or as in "change color to red".
   (before, last_word) = phrase.cut_last(' ')

@@ -153,6 +153,13 @@ test "every figure agrees with an account kept by ear" (seed: Int, replies: [Rep
   audit(seed, replies)
 }
 
+test "choosing excuses changes no figure in the case" (seed: Int, replies: [Reply; 8]) {
+  as_offered =
+    replies.map(reply => if reply is :chosen(_) | :repeated { Reply.appeal } else { reply })
+  expect rows_of(answered(seed, replies).case_file()).map(row => copy row.1)
+    == rows_of(answered(seed, as_offered).case_file()).map(row => copy row.1)
+}
+
 test "the figures agree however the apologies fall" {
   hours = each(0..64)
   audit(hours, List.filled_by(8, at => if ((hours >> at) & 1) == 1 {

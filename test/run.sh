@@ -16,6 +16,12 @@ test "$(grep -c '^=== Dawn' first)" = 2
   "$PROGRAM" --seed 14 | grep -v '^Type 1 to 4' > noisy
 grep -v '^Type 1 to 4' first | cmp - noisy
 
+# So is a huge excuse, which gets the list of words.
+{ printf 'appeal '; head -c 20000000 /dev/zero | tr '\0' x; echo; cat answers; } |
+  "$PROGRAM" --seed 14 > hinted
+test "$(grep -c '^dropping wind' hinted)" = 1
+grep -Ev '^(His form has room|dropping wind)' hinted | cmp - first
+
 # The kept file is the printed case, and the figures in its account add up.
 "$PROGRAM" --seed 14 --keep case.txt < answers > /dev/null
 sed '1,/tear here/d' first | sed 1d | cmp - case.txt
