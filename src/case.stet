@@ -303,3 +303,16 @@ pub fn Case.answer(edit self, answer: Answer) {
   @turns.push(turn)
   @glow += brightening(answer.move())
 }
+
+// Choosing an excuse never changes what an appeal costs. It leaves the same dice for the later
+// prices, too. This is only here to be proved.
+pub fn costs_the_same(case: Case, chosen: Excuse, offered: Excuse) -> ProofOnly<Bool> {
+  require not case.is_closed()
+
+  claim result
+
+  var choosing = copy case, taking = copy case
+  choosing.answer(:appeal(chosen))
+  taking.answer(:appeal(offered))
+  proof_only(choosing.ledger.fine == taking.ledger.fine and identical(choosing.rng, taking.rng))
+}

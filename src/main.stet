@@ -31,6 +31,8 @@ claim never uses files except [
 
 // Returns none if the player quits, or the input ends.
 fn ask(edit input: io.Reader, case: Case) -> Answer? {
+  claim if succeeds and result is some(given) { last menu.interpret returned :answer(given) }
+
   io.write_stdout(menu.question(case))
   loop {
     line = try input.read_line()
@@ -105,6 +107,7 @@ fn keep_case(shift: Night, destination: cli.File?, opened: Cabinet? = none) {
 // Serves notices and takes answers, until dawn or until the player stops.
 fn correspond(edit shift: Night, pauses_at_dawn: Bool) {
   claim has_every_reply(shift)
+  claim before Night.answer(_, given) { last ask returned some(given) }
 
   var input = io.stdin()
   io.write_stdout(shift.latest_notice())

@@ -48,11 +48,31 @@ fn choose_excuse(word: Str) -> Choice {
   :retry("His form has room after \"appeal\" for just one of these:\n{words}")
 }
 
+fn phrase_of(line: Str) -> Text {
+  line.lower_ascii().words().list().join(" ").trim_suffix(".").replace("colour", "color")
+}
+
+spec fn is_choice_of(phrase: Str, excuse: Excuse) -> Bool {
+  phrase.cut(' ') is ("appeal" | "1", some(rest)) and rest.trim() == aurora.keyword(excuse)
+}
+
 pub fn interpret(case: Case, line: Str) -> Choice {
   // The book has patterns for six returns to a color, and staying the same would make a seventh.
   claim result != :answer(:color(case.color()))
 
-  phrase = line.lower_ascii().words().list().join(" ").trim_suffix(".").replace("colour", "color")
+  // An appeal with an excuse's word gives that excuse, and one alone gives the excuse on offer.
+  claim every excuse: Excuse {
+    if is_choice_of(phrase_of(line), excuse) { result == :answer(:appeal(excuse)) }
+  }
+
+  claim if phrase_of(line) is "appeal" | "1" { result == :answer(case.offer(:appeal)) }
+
+  // Nothing else puts an excuse in the aurora's mouth.
+  claim if result is :answer(:appeal(excuse)) {
+    is_choice_of(phrase_of(line), excuse) or phrase_of(line) is "appeal" | "1"
+  }
+
+  phrase = phrase_of(line)
   if phrase is "quit" | "q" { return :quit }
   if move_named(phrase) is some(move) { return :answer(case.offer(move)) }
 

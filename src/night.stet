@@ -30,6 +30,9 @@ pub fn Night.answer(edit self, answer: Answer) -> Text uses nothing {
   // What's served is what's filed, and no earlier notice changes.
   claim @served == old @served + [result]
 
+  // The answer that he takes down is the one that was given.
+  claim @case.turns.last()?.answer == answer
+
   @case.answer(answer)
   notice = page.notice(@case, notices.write(edit @poet, @case))
   @served.push(notice)
