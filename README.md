@@ -21,7 +21,11 @@ Answer with `1` to `4`, or `appeal`, `apologize`, `color` or `spread`. You can a
 in `mauve`, or `quit`. The seed picks the cast, the jokes, the order of the paperwork and one of six
 subplots. Your answers decide how the subplot ends, and which kind of regulation he finds.
 
-With `--cabinet`, type the same command each time. He remembers your fines, your excuses, the color
+To choose your excuse, follow `appeal` or `1` with its word, as in `appeal plates`. The words are
+`dropping`, `wind`, `ground`, `lines`, `sister`, `broken`, `comet`, `sign`, `change`, `god`,
+`particles` and `plates`. It costs what the one on offer would have. You may give an excuse more
+than once in a night, though he'll notice.
+ the same command each time. He remembers your fines, your excuses, the color
 that you left in and the regulation that let you stay, and tells the jokes that you've heard least.
 If you quit, the next sitting takes up that night. Each sitting adds its case, such as
 night-002-sitting-1.txt, which is yours to read, edit or take away, and a .record file, which is
@@ -38,6 +42,10 @@ The old jokes stay as they are on later nights, even where they speak as if you 
   strikes off the latest standing offense, and leaves the other citations as they were. The clamping
   order and the subplot add one offense each, and nothing else changes the ledger. Which of the
   tariff's prices he picks is only tested.
+- *Choosing an excuse.* `appeal` or `1` with an excuse's word gives that excuse, either of them
+  alone gives the one on offer, and no other line appeals. He takes down the answer that the line
+  gave. An appeal leaves the same fine whichever excuse it gives. Reading the line, tidying its
+  capitals, spaces and full stop, and which word goes with which excuse are only tested.
 - *The fine* is the sum of the citations that stand, is from £13 to £690, and doesn't change after
   the sixth answer. Putting it into words and printed figures is only tested.
 - *Meter.* A line passes the check just if it has the right number of syllables, no longer word's
@@ -72,7 +80,7 @@ The old jokes stay as they are on later nights, even where they speak as if you 
   tries to print. A sitting is filed at most once, and one that's refused saves nothing. Ctrl-C
   keeps nothing. That the screen showed the same words during play is only tested.
 
-These proofs begin once an answer has reached the case. That it's the one you typed is only tested.
+For any answer but an appeal, that it's the one you typed is only tested.
 
 **Checked by the compiler**
 - A night depends on nothing but its seed, your answers and his memory of earlier nights.
@@ -103,10 +111,15 @@ These proofs begin once an answer has reached the case. That it's the one you ty
   left to the ear, and the other passages have one voice.
 - No passage can run out, whichever patterns he picks, in: all 65,536 sequences of moves in one
   running order, every sequence as far as the fine in all twelve, every way of going back through
-  the colors, and generated nights that mix those.
-- `stet run slow/every_night.stet` plays every sequence of answers to dawn, named colors included,
-  with one seed for each running order. That's 4.5 million nights and five minutes, so the gate
-  leaves it out. Here and above, one color that hasn't been used yet stands for the others.
+  the colors, every mix of new excuses, repeated ones and spreading, and generated nights that mix
+  those.
+- `stet run slow/every_night.stet` plays every sequence of answers to dawn, named colors and
+  repeated excuses included, with one seed for each running order. That's 8.3 million nights and
+  about fifteen minutes on four cores, so the gate leaves it out. Here and above, one color or
+  excuse that hasn't been used yet stands for the others, and the latest excuse for any that's
+  repeated.
+- In generated nights, choosing excuses changes no figure in the case. An excuse that's given all
+  night is cited and quoted as any other would be, and reviewed once.
 - In generated nights no line is repeated, every excuse comes back, the endings fit the answers, the
   page shows every line that he composed, and a seed repeats its night.
 - Where he looks back on the night with a word such as "once", "two" or "each", the answers bear him
@@ -115,7 +128,8 @@ These proofs begin once an answer has reached the case. That it's the one you ty
   was shown. A crash or a failing disk never leaves part of a case under its name. Whichever read
   or write fails during play, the case is saved as far as it got.
 - Without a cabinet, 200 nights are word for word what they were before there was one. A cabinet's
-  first night is the same as without one, in generated sessions.
+  first night is the same as without one, in generated sessions. The cabinet in test/old_cabinet/,
+  from before an excuse could be chosen, opens and goes on as it would have.
 - In generated runs of nights, what he recalls at ten, the arrears, and every sign of an old excuse
   agree with what the earlier nights printed. Stanzas take their turn, no night repeats a line, and
   the seed gives the prices, answers and running order that it would alone. The searches above for a
@@ -137,4 +151,5 @@ slow/every_night.stet too.
 
 A cabinet outlives new verse. He knows a pattern by its first line, so one whose first line changes
 counts as new, and a night that's adjourned at the time is taken up in the new words. If you change
-a first night's verse on purpose, renew the checksum at the end of src/night.tests.
+a first night's verse on purpose, renew the checksum at the end of src/night.tests. The old
+cabinet's, in src/main.tests, covers a second night's too.
