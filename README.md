@@ -25,7 +25,8 @@ To choose your excuse, follow `appeal` or `1` with its word, as in `appeal plate
 `dropping`, `wind`, `ground`, `lines`, `sister`, `broken`, `comet`, `sign`, `change`, `god`,
 `particles` and `plates`. It costs what the one on offer would have. You may give an excuse more
 than once in a night, though he'll notice.
- the same command each time. He remembers your fines, your excuses, the color
+
+With `--cabinet`, type the same command each time. He remembers your fines, your excuses, the color
 that you left in and the regulation that let you stay, and tells the jokes that you've heard least.
 If you quit, the next sitting takes up that night. Each sitting adds its case, such as
 night-002-sitting-1.txt, which is yours to read, edit or take away, and a .record file, which is
