@@ -43,45 +43,50 @@ The old jokes stay as they are on later nights, even where they speak as if you 
   strikes off the latest standing offense, and leaves the other citations as they were. The clamping
   order and the subplot add one offense each, and nothing else changes the ledger. Which of the
   tariff's prices he picks is only tested.
-- *Choosing an excuse.* `appeal` or `1` with an excuse's word gives that excuse, either of them
-  alone gives the one on offer, and no other line appeals. He takes down the answer that the line
-  gave. An appeal leaves the same fine whichever excuse it gives. Reading the line, tidying its
-  capitals, spaces and full stop, and which word goes with which excuse are only tested.
+- *Choosing an excuse.* `appeal` or `1` with an excuse's word means that excuse, either of them
+  alone means the one on offer, and no other line is an appeal. Any answer that he takes down is the
+  one that your latest line meant. An appeal leaves the same fine whichever excuse it gives. Which
+  word goes with which excuse, and that the menu prints the right offer, are only tested.
 - *The fine* is the sum of the citations that stand, is from £13 to £690, and doesn't change after
   the sixth answer. Putting it into words and printed figures is only tested.
-- *Meter.* A line passes the check just if it has the right number of syllables, no longer word's
-  main stress falls off the beat, and its last beat isn't on a weak syllable. Another beat may be,
-  but not beside a stress, not in anapests and not three times running. A stressed word of one
-  syllable may fall off the beat.
+- *Meter.* A line passes the check just if it has the right number of syllables, each longer word
+  has its main stress on a beat, and no weak syllable takes a beat that it can't carry. It can't
+  carry the last beat, one beside a stress, one in anapests, or a third weak beat in a row. A
+  stressed word of one syllable may fall off the beat.
 - *Rhyme.* Two lines pass the check just if their last words are of one rhyming family, with
   different consonants leading into it. So no word rhymes with itself. Splitting a line into words,
   and reading the lists in words/, are only tested.
 - *His memory.* He forgets no answer, and his list of excuses has just those that you gave. Quoting
   them is only tested.
-- *Earlier nights.* A night is remembered just if it reached dawn, with its own fine, last color,
+- *Earlier nights.* A night is remembered just if it reached dawn, with its own fine, color,
   regulation and excuses. What you owe is the sum of the remembered fines and tonight's. An excuse
   is old just if a remembered night has it, and is dated to the first that does. The cast is the
-  first night's, and the regulation is never the one that he last used for that habit. Writing those
-  memories to the cabinet, reading each back once, and putting them into words are only tested.
-- *Adjourning.* A night is taken up with the seed and answers in its record, and is refused just if
-  `--seed` names another. That it then comes out word for word the same is only tested.
+  first night's, and the regulation is never the one that he last used for that kind of move. That
+  the color is the one you left in, and putting these memories into words, are only tested.
+- *Adjourning.* Once he has read an adjourned night's seed and answers, he takes it up with just
+  those, or refuses if `--seed` names another. That it then comes out word for word the same is only
+  tested.
 - *The schedule* has each kind of paper once, begins the subplot before it ends it, and closes with
   the fine, the summons and the search. At dawn there's always a regulation, for a move that you
   made at least as often as any other. Writing those papers, and settling a tie, are only tested.
 - *His register* (plain, stirred, rapt) starts plain, never drops or skips, and is rapt by the
   summons. That the verse follows it is only tested.
-- *Fresh jokes.* Each stanza crosses off one of its passage's patterns that he hadn't yet used that
-  night, and none of the others has a lower count from earlier nights. Nor has any other subplot,
-  second offense or clamping attempt been used on fewer nights than the one that he takes. Keeping
-  the stanzas' counts, the choice of lines within a stanza, that no line repeats, and that he never
-  runs out, are only tested.
-- *The kept case.* If the program ends without an error, it has printed, saved or filed the case,
-  which has every notice on file, word for word and in order, and every reply is on file. If the
-  input or the output fails, it still tries to keep the case, and if saving or filing fails, it
-  tries to print. A sitting is filed at most once, and one that's refused saves nothing. Ctrl-C
-  keeps nothing. That the screen showed the same words during play is only tested.
+- *Fresh jokes.* For each stanza he crosses off a pattern that he hasn't used tonight, and of those
+  that would do, one that he has counted least often on earlier nights. He also takes a subplot,
+  second offense and clamping attempt that earlier nights have used least. Counting the patterns,
+  choosing lines within one, that no line repeats, and that he never runs out, are only tested.
+- *The kept case.* A sitting that ends without an error has printed, saved or filed the case. That
+  has his notices word for word and in order, including every reply. If the input or the output
+  fails, he still tries to keep the case, and if saving or filing fails, he tries to print it. A
+  sitting is filed at most once, and one that he refuses to begin saves nothing. That the screen
+  showed the same words during play is only tested. None of this covers Ctrl-C, which keeps nothing.
 
-For any answer but an appeal, that it's the one you typed is only tested.
+Several of those rules rely on two jobs that are only tested:
+- *Taking your answer:* reading the line, tidying its capitals, spaces and full stop, understanding
+  anything but an appeal, and never ignoring a good answer.
+- *Keeping the files:* saving the case under the right name, writing his records, and reading each
+  night back once, as it was. REVIEWS.md has two ways in which filing goes wrong if you change the
+  cabinet by hand while a sitting is open.
 
 **Checked by the compiler**
 - A night depends on nothing but its seed, your answers and his memory of earlier nights.
@@ -92,7 +97,8 @@ For any answer but an appeal, that it's the one you typed is only tested.
   that check, and that it covers every line and every pair that the form rhymes. If no wording
   passed, or a passage ran out of patterns, the program would stop.
 - Each record that he needs is checked against a checksum of its contents, its name and the night
-  before. That catches accidents, but not a forger.
+  before. That catches accidents, but not a forger. Nor can he tell if both of the latest sitting's
+  files are gone: he goes on from the sitting before.
 
 **Tested**
 - Every pattern rhymes and scans with every offense, price, total, excuse, color, time and name that
