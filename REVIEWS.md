@@ -51,3 +51,55 @@ NOTES.md or README.md names each of these. I tried them, and they could cost a p
   into itself, closed input and full output.
 - A cabinet reached by a link, inside another, or oddly named; a record cut short, missing or linked
   from elsewhere (each refused); and twelve sittings at once (one filed, eleven printed).
+
+## 2027-01-06, a second look, of dffd423
+
+The code is as it was for the review above, so its bugs and gaps stand. I looked where it didn't,
+and found two more small bugs. "A whole night" means the same, and each cabinet starts out new.
+
+### Bugs, worst first
+1. **He accepts another cabinet's first night, and recalls a fine and a color that weren't mine.**
+   - Input: play a whole night with `--seed 14 --cabinet c`, which is £357, in green, with
+     R. Thrupp. Run `--seed 15 --cabinet d` and quit, and then `--cabinet d` with
+     `red, 4, 4, 4, 4, 4, 4, 2`. Copy `d/night-001-sitting-2.record` into c, as merging the folders
+     would. That overwrites nothing. Run `--seed 16 --cabinet c`, and quit.
+   - Right: he refuses before any verse, with exit 1. NOTES.md says so of a record "from another
+     cabinet", and its rule 9 says that he recalls no fine or color that wasn't mine.
+   - Seen: exit 0, with no warning. The attendant is now G. Mistry, who recalls £347 and red. The
+     arrears give £347 for night 1, and my own night no longer counts, though its files are there.
+   - Also seen: a record that's copied over `night-001-sitting-1.record` is accepted too. So is a
+     second night's, from a cabinet with the same first night, as a copy of mine would have. If c
+     already has a night 2, he refuses the input above, but calls night 2's sound record damaged.
+2. **The fine can end on last night's joke, while others are unused.**
+   - Input: play a whole night with `--seed 250 --cabinet c`, and then one with `--seed 251`.
+   - Right: the second total has a fresh rhyme. NOTES.md says that where a stanza has a choice of
+     lines, he takes the rhymes that he has used least. He has one for this sum, and uses it if
+     seed 251 is played again: "Which makes four hundred pounds, and thirteen more. / The Chairman,
+     when I rang the total, swore."
+   - Seen: both totals, £419 and £413, are followed by "It is the finest fine I've ever seen." It's
+     rare: this was the only such repeat in 600 pairs of nights.
+
+### Known gaps, for the owner to decide
+Both follow from NOTES.md, and both print the case, with exit 1.
+- A sitting with no answers can displace a whole night. Start `--seed 14 --cabinet c`, look in from
+  another terminal with `--seed 99 --cabinet c`, and quit at once. The first terminal's night then
+  can't be filed, which it learns only at dawn, and he insists on finishing case no. 99.
+- `--keep nodir/case.txt`, with no such folder, fails only after the night is over, though a file
+  that exists is refused at dusk. The case then scrolls the ending away, with no pause for Enter.
+
+### Tried, and found right
+- 100 cabinets of 20 nights, against a build of ed867fb, from before excuses could be chosen. Apart
+  from the mended couplet, every case was word for word the same, even where the old program
+  adjourned a night and this one took it up.
+- In those 2,000 nights, by a separate checker: each stanza's pattern is a least used one, the
+  regulation suits the habit (ties included) and alternates, the subplot's ending and coda fit the
+  answer, and the prices and menus are those of the seed without a cabinet.
+- Where the beat falls, in those nights, on words that can be stressed two ways, such as "record",
+  "permit", "present" and "outside". I read all the verse for contradictions, though not aloud.
+- A pseudo-terminal: the pause at dawn, Ctrl-D there and in mid-line, a pasted night, arrow keys,
+  stopping and resuming, and input that doesn't block.
+- Tabs, CRLF, a byte order mark, and the longer ways to name a color. Malformed options, and 357
+  seeds, some only one bit apart, which gave 357 different nights.
+- `--keep` inside the cabinet, naming the cabinet or the sitting's own case, or with a 255-byte
+  name. Paths with dots, accents or bytes that aren't text, dangling links, and a full disk at each
+  of the cabinet's two saves, where `--keep` still got its copy.
