@@ -621,3 +621,56 @@ test "the cabinet keeps the excuse that I chose, and not the one on offer" with 
     ]
   })
 }
+
+const whole_night = "1 4 4 4 4 4 4 2"
+
+// Returns the fines that the cabinet's next sitting lists for earlier nights.
+fn next_arrears(folder: Str) -> List<Text> {
+  rows = rows_of(filed_case(sit("--cabinet {folder}", "quit")))
+  rows.filter(row => row.0.starts_with("Night")).map(row => copy row.1)
+}
+
+fn remove_file(path: Str) {
+  main_host().edit_disk(disk => { _ = disk.files.swap_remove(path) })
+}
+
+// Leaves a first night of two sittings in cabinet d.
+fn sit_as_stranger() {
+  _ = filed_case(sit("--seed 15 --cabinet d", "quit"))
+  _ = filed_case(sit("--cabinet d", "red 4 4 4 4 4 4 2"))
+}
+
+test "a night with a second ending is refused, until the copy is taken out" with scenarios {
+  with_tool(() => {
+    nights = each(1, 2)
+    for _ in 0..nights { _ = filed_case(sit("--seed 14 --cabinet c", whole_night)) }
+    sit_as_stranger()
+    name = "night-001-sitting-2.record"
+    write_file("c/{name}", read_file("d/{name}") else panic("it was filed"))
+    expect_refused(
+      "--seed 16 --cabinet c",
+      1,
+      "night 1 ended in night-001-sitting-1.record, but has a later record too: {name}\n",
+    )
+
+    remove_file("c/{name}")
+    next = filed_case(sit("--seed 16 --cabinet c", "quit"))
+    recalled = verse_under(next, "ANNOUNCEMENT")[0]
+    expect next.contains("R. Thrupp") and next.contains("\nNight {nights + 1} of")
+    expect recalled.contains("three hundred pounds, and fifty-seven more")
+    expect Set.of(reader.heard_colors(recalled)).keys() == [:green]
+  })
+}
+
+test "an adjournment is no ending, so its record may be emptied or removed" with scenarios {
+  with_tool(() => {
+    sit_as_stranger()
+    match each("kept", "emptied", "removed") {
+      "emptied" => write_file("d/night-001-sitting-1.record", "")
+      "removed" => remove_file("d/night-001-sitting-1.record")
+      else => {}
+    }
+
+    expect next_arrears("d") == ["£347"]
+  })
+}
