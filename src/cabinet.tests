@@ -1,4 +1,5 @@
 import system { FakeDisk }
+import ./memory { EarlierNight }
 
 with Fs, Disk, FileInfo, FileControl = FakeDisk.new()
 
@@ -91,6 +92,78 @@ test "a night that's copied in isn't counted, whether it's mine or another cabin
   source: Path = if each(true, false) { "other/{name}" } else { "c/night-003-sitting-1.record" }
   io.copy_file(source, "c/{name}")
   expect open("c") fails Spoiled { night: 4, fault: :damaged(name) }
+}
+
+// What's in the cabinet of one sitting.
+type Trace = nothing | case_alone | damaged | denied | adjourned | dawn
+
+// Returns the fines that he remembers, or else why he refuses.
+fn verdict() -> Text {
+  opened = open("c") catch e { return "{e}" }
+  "{opened.past.nights.map(night => night.fine)}, taking up {opened.adjourned?.seed else 0}"
+}
+
+const any_night = EarlierNight {
+  depot: "Nether Sludding",
+  attendant: "R. Thrupp",
+  driver: "Janice",
+  defect: :lines,
+  attempt: :foot,
+  subplot: :machine,
+  excuses: [],
+  fine: 357,
+  color: :green,
+  ruling: :enclosure,
+  jokes: [],
+}
+
+// A sitting's fine or seed is its number, which shows whose record he went by.
+fn leave(trace: Trace, sitting: Sitting, previous: Seal) {
+  name = sitting.record_name()
+  ending = Record.dawn(EarlierNight { ..any_night, fine: sitting.number }).encode(name, previous)
+  adjournment = Record.adjourned(Adjournment { seed: sitting.number, answers: [] })
+  match trace {
+    :nothing => {}
+    :case_alone => io.save("c/{sitting.case_name()}", "")
+    :damaged => io.save("c/{name}", ending.replace("dawn", "dusk"))
+    :adjourned => io.save("c/{name}", adjournment.encode(name, previous))
+    :denied | :dawn => io.save("c/{name}", ending)
+  }
+
+  if trace == :denied { Fs.denied.push("c/{name}") }
+}
+
+test "whatever its sittings left, a night never goes on past an ending" {
+  // The names of these sittings aren't in the order of their numbers.
+  var left = List<(Sitting, Trace)>()
+  night = each(1, 2)
+  for number in 8..=11 { left.push((Sitting { night, number }, each(Trace.all))) }
+  left.retain(((_, trace)) => trace != :nothing)
+  (last, last_trace) = left.last() else return
+
+  io.make_folders("c")
+  if night == 2 { leave(:dawn, Sitting { night: 1, number: 2 }, 0) }
+  before = open("c")
+  earlier_fines = before.past.nights.map(earlier => Int(earlier.fine))
+  for (sitting, trace) in left { leave(trace, sitting, before.seal) }
+
+  records = left.filter(((_, trace)) => trace != :case_alone)
+  if records.first_where(((_, trace)) => trace == :dawn) is some((ending, _))
+      and records.last() is some((latest, _))
+      and latest != ending {
+    expect verdict()
+      == "night {night} ended in {ending.record_name()}, "
+        + "but has a later record too: {latest.record_name()}"
+    return
+  }
+
+  // Otherwise only the last sitting matters.
+  match last_trace {
+    :dawn => expect verdict() == "{earlier_fines + [last.number]}, taking up 0"
+    :adjourned => expect verdict() == "{earlier_fines}, taking up {last.number}"
+    :damaged => expect open("c") fails Spoiled { night, fault: :damaged(last.record_name()) }
+    else => expect open("c") fails Spoiled { fault: :unreadable(_), .. }
+  }
 }
 
 test "a power cut or a failing disk files all of a night or none, and never spoils the cabinet" {
