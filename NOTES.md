@@ -19,11 +19,13 @@
 7. The case that I keep has every notice, word for word.
 8. He never says that I'm now a color that I'm not.
 9. He remembers just what happened. I owe the sum of my nights' fines, each counted once, and he
-   recalls no fine, color, excuse or regulation that wasn't mine.
+   recalls no fine, color, excuse or regulation that wasn't mine, unless I put in a stranger's record
+   that leaves no trace (see below).
 10. A night comes out word for word the same, however often I adjourn it.
 11. Nothing in the cabinet is ever overwritten or removed.
 12. The excuse that he takes down is the one that I chose.
 13. Choosing an excuse never changes what an appeal costs.
+14. He never chooses silently between two endings of one night.
 
 ## Other rules
 - His accent is British, and decides what rhymes and scans: "been" rhymes with "Fourteen", and
@@ -88,6 +90,10 @@
 - Of two sittings that begin from the same point, the first to end is filed. The other's case is
   printed, with exit 1, and it doesn't count.
 - He needs the record of each night's last sitting, and nothing else, so the cases may be edited or
-  taken away. If such a record is missing, unreadable, changed, renamed or from another cabinet, he
-  refuses before any verse, with exit 1. If all of the latest sitting's files are taken away, he
-  can't tell, and goes on from the one before.
+  taken away. If such a record is missing, unreadable, changed or renamed, or follows a night other
+  than the one before it here, he refuses before any verse, with exit 1. If all of the latest
+  sitting's files are taken away, he can't tell, and goes on from the one before.
+- If a sound record says that a night reached dawn, and that night has a later sitting's record too,
+  sound or not, he refuses in the same way. He names the first such ending and the latest record. An
+  earlier sitting's record that's missing, damaged or unreadable doesn't matter.
+- A stranger's record that leaves none of those traces is taken for mine.

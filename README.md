@@ -30,8 +30,13 @@ With `--cabinet`, type the same command each time. He remembers your fines, your
 that you left in and the regulation that let you stay, and tells the jokes that you've heard least.
 If you quit, the next sitting takes up that night. Each sitting adds its case, such as
 night-002-sitting-1.txt, which is yours to read, edit or take away, and a .record file, which is
-his. He refuses to begin if a record that he needs is damaged or missing. The record is saved first,
-so a crash between the two saves keeps the night but loses its case.
+his. The record is saved first, so a crash between the two saves keeps the night but loses its case.
+
+He refuses to begin if a record that he needs is damaged or missing. He also refuses if a night has
+a later record than the one in which it reached dawn, and names both, so that you can take out the
+stranger. But he can't tell a stranger's record that leaves no such trace, as when it replaces your
+only night's or follows your adjournment, if the two cabinets agree on all the nights before it. He
+takes that one for yours.
 
 The old jokes stay as they are on later nights, even where they speak as if you hadn't met.
 
@@ -145,6 +150,8 @@ Several of those rules rely on two jobs that are only tested:
   if it's cut short or any one bit changes. A power cut or a failing disk, at any point in filing,
   leaves the night counted once or not at all, and the earlier files as they were. Of two sittings
   at once, only one counts. test/cabinet.sh plays a hundred nights with the built program.
+- In every mix of sound, damaged, unreadable and missing records from four sittings of a night, he
+  refuses a night that goes on past its dawn, and otherwise goes by the last sitting alone.
 
 All of the rhyme and meter checks trust the pronunciations in words/, which were written by hand.
 

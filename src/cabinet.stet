@@ -31,7 +31,22 @@ fn last_sittings(file_names: [Text]) -> Map<Int, Int> {
   found
 }
 
-pub type Fault = missing | cut_short | damaged(file_name: Text) | unreadable(io.Error)
+// Returns the sittings of each night that have a record, earliest first.
+fn recorded_sittings(file_names: [Text]) -> Map<Int, List<Sitting>> {
+  file_names
+    .filter(name => name.ends_with(".record"))
+    .filter_map(name => sitting_of(name))
+    .sorted_by(sitting => sitting.number)
+    .group_by(sitting => sitting.night)
+}
+
+pub type Fault =
+  | missing
+  | cut_short
+  | damaged(file_name: Text)
+  | unreadable(io.Error)
+  | past_dawn(ending: Text, later: Text)
+
 pub data Spoiled { night: Int, fault: Fault }
 
 pub Spoiled is Shown {
@@ -41,6 +56,8 @@ pub Spoiled is Shown {
       :cut_short => "the end of night {@night} is missing from the cabinet"
       :damaged(file_name) => "the record of night {@night} is damaged: {file_name}"
       :unreadable(error) => "the record of night {@night} can't be read: {error}"
+      :past_dawn(ending, later) =>
+        "night {@night} ended in {ending}, but has a later record too: {later}"
     }
   }
 }
@@ -64,10 +81,27 @@ fn Cabinet.read_record(self, sitting: Sitting) -> (Record, Seal) {
     else fail Spoiled { night: sitting.night, fault: :damaged(name) }
 }
 
+// A night ends only once, so none of its records but the latest may say that it reached dawn.
+fn Cabinet.check_ends_once(self, recorded: [Sitting]) {
+  latest = recorded.last() else return
+  for earlier in recorded[..recorded.size - 1] {
+    // He doesn't need an earlier record, so one that he can't read doesn't matter.
+    (found, _) = @read_record(earlier) catch _ { continue }
+    if found is :dawn(_) {
+      fail Spoiled {
+        night: latest.night,
+        fault: :past_dawn(earlier.record_name(), latest.record_name()),
+      }
+    }
+  }
+}
+
 // Makes the folder if it's missing, and reads the record of each night's last sitting.
 pub fn open(take folder: Path) -> Cabinet {
   io.make_folders(folder)
-  sittings = last_sittings(io.list_names(folder))
+  file_names = io.list_names(folder)
+  sittings = last_sittings(file_names)
+  recorded = recorded_sittings(file_names)
   var opened = Cabinet {
     folder,
     past: Memory {},
@@ -79,6 +113,7 @@ pub fn open(take folder: Path) -> Cabinet {
   // If any night is numbered beyond their count, one of these is missing.
   for night in 1..=sittings.size {
     number = sittings.get(night) else fail Spoiled { night, fault: :missing }
+    opened.check_ends_once(recorded.get(night) else [])
     (found, seal) = opened.read_record(Sitting { night, number })
     match found {
       :dawn(finished) => {

@@ -14,7 +14,7 @@ pub type Record = adjourned(Adjournment) | dawn(EarlierNight)
 pub Record is Json { is_saved = true }
 
 // A checksum of a record, of its name, and of the seal on the night before. So it shows if a record
-// has been changed or renamed, or has come from another cabinet.
+// has been changed or renamed, or follows some other night.
 pub type Seal = u32
 
 pub fn Record.of(shift: Night) -> Record {
