@@ -674,3 +674,78 @@ test "an adjournment is no ending, so its record may be emptied or removed" with
     expect next_arrears("d") == ["£347"]
   })
 }
+
+// Starts a sitting, and gives it its answers only once something else has happened.
+fn sit_after(options: Str, answers: Str, meanwhile: fn()) -> CommandResult {
+  waiting = start_command(options)
+  expect becomes_true(1s, () => waiting.stdout().contains("How does the aurora answer?"))
+  meanwhile()
+  for word in answers.words() { waiting.type_text("{word}\n") }
+  exit_code = waiting.wait_for_exit(1s) else panic("he's still waiting")
+  CommandResult { exit_code, stdout: waiting.stdout(), stderr: waiting.stderr() }
+}
+
+// Returns the case that he printed because the cabinet had changed.
+fn unfiled_case(run: CommandResult) -> Text {
+  expect run.exit_code == 1 and run.stderr.contains("the cabinet has changed")
+  expect not run.stdout.contains("The whole case is filed")
+  tear(run.stdout).1
+}
+
+fn names_in(folder: Str) -> List<Text> {
+  all_files().keys().filter_map(path => copy path.strip_prefix("{folder}/")).sorted()
+}
+
+fn move_folder(from: Str, to: Str) {
+  for name in names_in(from) {
+    write_file("{to}/{name}", read_file("{from}/{name}") else panic("it was listed"))
+    remove_file("{from}/{name}")
+  }
+
+  main_host().edit_disk(disk => { _ = disk.folders.swap_remove(from) })
+}
+
+test "a sitting isn't filed in a night that others have finished" with scenarios {
+  with_tool(() => {
+    late = sit_after("--seed 1 --cabinet c", whole_night, () => {
+      _ = filed_case(sit("--seed 2 --cabinet c", "quit"))
+      _ = filed_case(sit("--cabinet c", whole_night))
+      for kind in ["record", "txt"] { remove_file("c/night-001-sitting-1.{kind}") }
+    })
+
+    expect rows_of(unfiled_case(late)).last() == ("Total", "£432")
+    expect names_in("c") == ["night-001-sitting-2.record", "night-001-sitting-2.txt"]
+    expect next_arrears("c") == ["£264"]
+  })
+}
+
+test "a sitting isn't filed in a cabinet that has replaced its own" with scenarios {
+  with_tool(() => {
+    _ = filed_case(sit("--seed 14 --cabinet c", whole_night))
+    late = sit_after("--seed 15 --cabinet c --keep mine.txt", "quit", () => {
+      move_folder("c", "c.old")
+      _ = filed_case(sit("--seed 16 --cabinet c", whole_night))
+    })
+
+    expect read_file("mine.txt") == unfiled_case(late)
+    for folder in ["c", "c.old"] {
+      expect names_in(folder) == ["night-001-sitting-1.record", "night-001-sitting-1.txt"]
+    }
+
+    expect next_arrears("c") == ["£421"]
+  })
+}
+
+test "a sitting is filed in a cabinet that has only been tidied" with scenarios {
+  with_tool(() => {
+    _ = filed_case(sit("--seed 14 --cabinet c", whole_night))
+    second = filed_case(sit_after("--seed 15 --cabinet c", whole_night, () => {
+      remove_file("c/night-001-sitting-1.txt")
+      write_file("c/shopping.txt", "eggs\n")
+    }))
+
+    expect read_file("c/night-002-sitting-1.txt") == second
+    [.., ("Total", total), _, _] = rows_of(second) else panic("there are no arrears")
+    expect next_arrears("c") == ["£357", total]
+  })
+}
