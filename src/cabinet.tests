@@ -117,10 +117,11 @@ const any_night = EarlierNight {
   jokes: [],
 }
 
-// A sitting's fine or seed is its number, which shows whose record he went by.
+// A sitting's fine or seed comes from its number, which shows whose record he went by.
 fn leave(trace: Trace, sitting: Sitting, previous: Seal) {
   name = sitting.record_name()
-  ending = Record.dawn(EarlierNight { ..any_night, fine: sitting.number }).encode(name, previous)
+  ending =
+    Record.dawn(EarlierNight { ..any_night, fine: 10 * sitting.number }).encode(name, previous)
   adjournment = Record.adjourned(Adjournment { seed: sitting.number, answers: [] })
   match trace {
     :nothing => {}
@@ -159,7 +160,7 @@ test "whatever its sittings left, a night never goes on past an ending" {
 
   // Otherwise only the last sitting matters.
   match last_trace {
-    :dawn => expect verdict() == "{earlier_fines + [last.number]}, taking up 0"
+    :dawn => expect verdict() == "{earlier_fines + [10 * last.number]}, taking up 0"
     :adjourned => expect verdict() == "{earlier_fines}, taking up {last.number}"
     :damaged => expect open("c") fails Spoiled { night, fault: :damaged(last.record_name()) }
     else => expect open("c") fails Spoiled { fault: :unreadable(_), .. }
@@ -187,4 +188,82 @@ test "a power cut or a failing disk files all of a night or none, and never spoi
   expect case_file == shift.case_file().bytes or (case_file is none and not is_filed)
   expect earlier.all((name, contents) => Fs.files.get(name) == contents)
   expect if changes == 0 { not is_filed } else { changes < 13 or is_filed }
+}
+
+// What other sittings, or the owner's hands, can do to a cabinet. A u8 picks one of its files.
+type Event =
+  | whole_night(is_odd: Bool)
+  | adjournment(is_odd: Bool)
+  | remove_file(u8)
+  | remove_sitting(u8)
+  | empty_file(u8)
+  | add_shopping_list
+  | add_strangers_ending
+  | remove_cabinet
+
+type Events = List<Event> where it.size <= 5
+
+fn picked_file(pick: u8) -> Text? {
+  names = Fs.files.keys().sorted()
+  if names.is_empty() { none } else { names[pick % names.size].trim_prefix("c/") }
+}
+
+fn apply(event: Event) {
+  match event {
+    :whole_night(is_odd) | :adjournment(is_odd) => {
+      hours = if event is :whole_night(_) { 8 } else { 0 }
+      _ = sit(if is_odd { 15 } else { 14 }, hours) catch Spoiled(_) {}
+    }
+    :remove_file(pick) => io.remove("c/{picked_file(pick) else return}")
+    :remove_sitting(pick) => remove((picked_file(pick) else return).cut('.').0)
+    :empty_file(pick) => io.save("c/{picked_file(pick) else return}", "")
+    :add_shopping_list => Fs.files["c/shopping.txt"] = []
+    :add_strangers_ending => {
+      io.make_folders("c")
+      leave(:dawn, Sitting { night: 1, number: 1 }, 0)
+    }
+    :remove_cabinet => io.remove_tree("c")
+  }
+}
+
+// Returns the record of each night's last sitting, as it is on the disk.
+fn needed_records() -> Map<Text, List<u8>?> {
+  sittings = Fs.files.keys().filter_map(path => sitting_of(path.trim_prefix("c/")))
+  last = sittings.filter(
+    sitting => sittings.all(other => other.night != sitting.night or other.number <= sitting.number)
+  )
+  Map.of(last, sitting => (sitting.name(), copy Fs.files.get("c/{sitting.record_name()}")))
+}
+
+fn is_usable() -> Bool {
+  if not io.exists("c") { return false }
+  _ = open("c") catch Spoiled(_) { return false }
+  true
+}
+
+test "whatever happens meanwhile, a sitting is filed and counts, or else adds nothing" (
+  meanwhile: Events,
+  reaches_dawn: Bool,
+) {
+  earlier_hours: List<Int> = each([], [0], [8], [0, 0], [0, 8], [0, 8, 0])
+  for hours in earlier_hours { _ = sit(14, hours) }
+  (opened, needed) = (open("c"), needed_records())
+  var shift = Night(7, opened.past)
+  while reaches_dawn and not shift.case.is_closed() { _ = shift.answer(shift.case.offer(:appeal)) }
+
+  for event in meanwhile { apply(event) }
+  if not is_usable() or needed_records() != needed {
+    before = (copy Fs.files, io.exists("c"))
+    expect opened.file(shift) fails _
+    expect (copy Fs.files, io.exists("c")) == before
+    return
+  }
+
+  _ = opened.file(shift)
+  next = open("c")
+  if shift.remembered() is some(finished) {
+    expect next.past.nights == opened.past.nights + [finished] and next.adjourned is none
+  } else {
+    expect next.past == opened.past and next.adjourned == Adjournment { seed: 7, answers: [] }
+  }
 }
