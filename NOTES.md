@@ -26,6 +26,8 @@
 12. The excuse that he takes down is the one that I chose.
 13. Choosing an excuse never changes what an appeal costs.
 14. He never chooses silently between two endings of one night.
+15. When he says that a sitting is filed in the cabinet, the next sitting opens that cabinet and
+    counts it.
 
 ## Other rules
 - His accent is British, and decides what rhymes and scans: "been" rhymes with "Fourteen", and
@@ -87,8 +89,10 @@
 - Each sitting leaves two files, even if it took no answer: his record, and then the case. If either
   can't be saved, the case is printed, with exit 1, and `--keep` still gets its copy. The sitting
   counts if its record was saved.
-- Of two sittings that begin from the same point, the first to end is filed. The other's case is
-  printed, with exit 1, and it doesn't count.
+- A sitting is filed only if the cabinet still opens, with the nights and the latest sitting that it
+  had when that sitting began. Otherwise he adds nothing to it, says that it has changed, and prints
+  the case, with exit 1, and `--keep` still gets its copy. So of two sittings that begin from the
+  same point, only the first to end counts. A cabinet that has gone isn't made again at filing.
 - He needs the record of each night's last sitting, and nothing else, so the cases may be edited or
   taken away. If such a record is missing, unreadable, changed or renamed, or follows a night other
   than the one before it here, he refuses before any verse, with exit 1. If all of the latest

@@ -38,6 +38,11 @@ stranger. But he can't tell a stranger's record that leaves no such trace, as wh
 only night's or follows your adjournment, if the two cabinets agree on all the nights before it. He
 takes that one for yours.
 
+He looks again just before he files. If the cabinet no longer opens on the same nights and the same
+latest sitting, he adds nothing, says that it has changed, and prints the case, with exit 1. A change
+in the very instant of filing, between that look and his saves, can slip by. Even then he overwrites
+nothing.
+
 The old jokes stay as they are on later nights, even where they speak as if you hadn't met.
 
 ## How sure it is
@@ -90,8 +95,7 @@ Several of those rules rely on two jobs that are only tested:
 - *Taking your answer:* reading the line, tidying its capitals, spaces and full stop, understanding
   anything but an appeal, and never ignoring a good answer.
 - *Keeping the files:* saving the case under the right name, writing his records, and reading each
-  night back once, as it was. REVIEWS.md has two ways in which filing goes wrong if you change the
-  cabinet by hand while a sitting is open.
+  night back once, as it was.
 
 **Checked by the compiler**
 - A night depends on nothing but its seed, your answers and his memory of earlier nights.
@@ -152,6 +156,8 @@ Several of those rules rely on two jobs that are only tested:
   at once, only one counts. test/cabinet.sh plays a hundred nights with the built program.
 - In every mix of sound, damaged, unreadable and missing records from four sittings of a night, he
   refuses a night that goes on past its dawn, and otherwise goes by the last sitting alone.
+- After generated changes to a cabinet while a sitting waits, that sitting is filed and counted if
+  the cabinet still opens on the same records, and otherwise adds nothing.
 
 All of the rhyme and meter checks trust the pronunciations in words/, which were written by hand.
 

@@ -96,9 +96,8 @@ fn Cabinet.check_ends_once(self, recorded: [Sitting]) {
   }
 }
 
-// Makes the folder if it's missing, and reads the record of each night's last sitting.
-pub fn open(take folder: Path) -> Cabinet {
-  io.make_folders(folder)
+// Goes by the record of each night's last sitting.
+fn survey(take folder: Path) -> Cabinet {
   file_names = io.list_names(folder)
   sittings = last_sittings(file_names)
   recorded = recorded_sittings(file_names)
@@ -132,17 +131,43 @@ pub fn open(take folder: Path) -> Cabinet {
   opened
 }
 
+// Makes the folder if it's missing.
+pub fn open(take folder: Path) -> Cabinet {
+  io.make_folders(folder)
+  survey(folder)
+}
+
+// The cabinet no longer stands where it did when this sitting began.
+pub data Changed {}
+
+// It opened at the start of the sitting, so if it doesn't now, that's a change too.
+fn Cabinet.is_unchanged(self) -> Bool {
+  now = survey(@folder) catch _ { return false }
+  now.past == @past
+    and now.adjourned == @adjourned
+    and now.present == @present
+    and now.seal == @seal
+}
+
 // Returns the name of the case's file. The record goes first, and decides whether the sitting
 // counts. Two sittings that began from the same point want the same name for it, so only one of
 // them can.
 pub fn Cabinet.file(self, shift: Night) -> Text {
-  claim io.save_new called
+  claim io.save_new called or (Cabinet.is_unchanged returned false and fails Changed)
   claim if succeeds {
     io.save_new.calls.size == 2 and io.save_new(data: shift.case_file().bytes) returned _
   }
 
+  if not @is_unchanged() { fail Changed {} }
+
   record_name = @present.record_name()
-  io.save_new("{@folder}/{record_name}", Record.of(shift).encode(record_name, @seal))
+  io.save_new(
+    "{@folder}/{record_name}",
+    Record.of(shift).encode(record_name, @seal),
+  ) catch io.Error { reason: :exists, .. } {
+    fail Changed {}
+  }
+
   io.save_new("{@folder}/{@present.case_name()}", shift.case_file())
   @present.case_name()
 }

@@ -1,4 +1,5 @@
 import system { FakeDisk }
+import tasks
 import ./memory { EarlierNight }
 
 with Fs, Disk, FileInfo, FileControl = FakeDisk.new()
@@ -254,7 +255,7 @@ test "whatever happens meanwhile, a sitting is filed and counts, or else adds no
   for event in meanwhile { apply(event) }
   if not is_usable() or needed_records() != needed {
     before = (copy Fs.files, io.exists("c"))
-    expect opened.file(shift) fails _
+    expect opened.file(shift) fails Changed {}
     expect (copy Fs.files, io.exists("c")) == before
     return
   }
@@ -266,4 +267,18 @@ test "whatever happens meanwhile, a sitting is filed and counts, or else adds no
   } else {
     expect next.past == opened.past and next.adjourned == Adjournment { seed: 7, answers: [] }
   }
+}
+
+test "of sittings that are filed in the same instant, one counts, and the rest find a change" {
+  opened = open("c")
+  seeds: List<Int> = [1, 2, 3]
+  outcomes = simulate(only: [], () => tasks.map(seeds, seed => {
+    _ = opened.file(Night(seed)) catch Changed(_) { return false }
+    true
+  }))
+
+  expect outcomes.count(is_filed => is_filed) == 1
+  winner = seeds[outcomes.find(true) else panic("one was filed")]
+  expect open("c").adjourned?.seed == winner and Fs.files.size == 2
+  expect io.read_text("c/night-001-sitting-1.txt") == Night(winner).case_file()
 }

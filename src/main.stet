@@ -69,7 +69,8 @@ fn save_case(shift: Night, file: cli.File) {
 
 // As with saving, a case that can't be filed is printed.
 fn file_case(shift: Night, opened: Cabinet) {
-  claim Cabinet.file called and io.save_new called
+  claim Cabinet.file called
+  claim io.save_new called or Cabinet.file failed cabinet.Changed
   claim if succeeds { Cabinet.file returned _ }
   claim Cabinet.file returned _ or print_case called
 
@@ -84,7 +85,11 @@ fn file_case(shift: Night, opened: Cabinet) {
 }
 
 fn keep_case(shift: Night, destination: cli.File?, opened: Cabinet? = none) {
-  claim if destination is none and opened is none { print_case called } else { io.save_new called }
+  claim if destination is none and opened is none { print_case called }
+  claim if destination is not none { io.save_new called }
+  claim if opened is not none {
+    io.save_new called or (Cabinet.file failed cabinet.Changed and print_case called)
+  }
 
   if opened is some(drawer) {
     file_case(shift, drawer) catch e {
@@ -163,6 +168,8 @@ fn play(options: Options) {
   claim after Night.new returned _ {
     if options.keep is none and options.cabinet is none {
       print_case called
+    } else if options.keep is none {
+      io.save_new called or (Cabinet.file failed cabinet.Changed and print_case called)
     } else {
       io.save_new called
     }
@@ -204,6 +211,10 @@ fn main() -> u8 {
         "aurora: case no. {open.seed} is adjourned, so finish that first, with no other --seed",
       )
       cabinet.Spoiled(spoiled) => io.report(1, "aurora: {spoiled}")
+      cabinet.Changed(_) => io.report(
+        1,
+        "aurora: the cabinet has changed since this sitting began, so the sitting doesn't count",
+      )
       io.Error(error) => io.report(1, "aurora: {error}")
     }
   }
