@@ -749,3 +749,32 @@ test "a sitting is filed in a cabinet that has only been tidied" with scenarios 
     expect next_arrears("c") == ["£357", total]
   })
 }
+
+test "--keep refuses a reserved name, in any folder, and takes another" with scenarios {
+  with_tool(() => {
+    for seed in [14, 15] {
+      _ = filed_case(sit("--seed {seed} --cabinet x", whole_night))
+    }
+
+    for path in [
+      "x/night-009-sitting-1.txt", "night-001-sitting-2.record", "x/night-001-sitting-1.txt",
+    ] {
+      for option in ["", "--cabinet x"] { expect_refused("--keep {path} {option}", 2, "reserved") }
+    }
+
+    third = filed_case(sit("--cabinet x --keep x/night-3.txt", whole_night))
+    expect read_file("x/night-003-sitting-1.txt") == third and read_file("x/night-3.txt") == third
+    expect next_arrears("x").size == 3
+  })
+}
+
+test "a new cabinet can't take a reserved name, but one that has it already opens" with scenarios {
+  with_tool(() => {
+    _ = filed_case(sit("--seed 14 --cabinet x", whole_night))
+    expect_refused("--cabinet x/night-009-sitting-1.txt{each("", "/", "/below")}", 2, "reserved")
+    expect next_arrears("x") == ["£357"]
+
+    move_folder("x", "night-009-sitting-1.txt")
+    expect next_arrears("night-009-sitting-1.txt") == ["£357"]
+  })
+}
