@@ -778,3 +778,32 @@ test "a new cabinet can't take a reserved name, but one that has it already open
     expect next_arrears("night-009-sitting-1.txt") == ["£357"]
   })
 }
+
+test "whatever an option names, just his own names are refused, and my cabinet still opens"
+    with scenarios {
+  with_tool(() => {
+    (name, is_his) = each(
+      ("night-001-sitting-2.record", true),
+      ("night-002-sitting-1.txt", true),
+      ("night-1000-sitting-10.txt", true),
+      ("night-2-sitting-1.txt", false),
+      ("night-002-sitting-01.txt", false),
+      ("night-000-sitting-1.txt", false),
+      ("night-002-sitting-0.record", false),
+      ("night-002-sitting-1", false),
+      ("night-002-sitting-1.txt.bak", false),
+      ("my-night-002-sitting-1.txt", false),
+    )
+    option = each("--keep", "--cabinet other --keep", "--cabinet")
+    options = "--seed 7 {option} {each("", "c/", "./c/../c/")}{name}"
+
+    _ = filed_case(sit("--seed 14 --cabinet c", whole_night))
+    if is_his {
+      expect_refused(options, 2, "reserved")
+    } else {
+      _ = filed_case(sit(options, "quit"))
+    }
+
+    expect next_arrears("c") == ["£357"]
+  })
+}
