@@ -1,9 +1,9 @@
 # Notes
 
 ## Open questions
-- May I give the same excuse twice in a night? Choosing makes that possible, even by a plain `1`
-  when the menu comes round to one that I've named, and the ticket doesn't say. He takes it down and
-  charges for it like any other. But he mustn't tell a joke twice, so he has new verse for it.
+- May a cabinet's own folder have one of his reserved names? The ticket speaks only of `--keep`, but
+  `--cabinet x/night-009-sitting-1.txt` would lock me out of x in the same way. So he refuses a new
+  cabinet with such a name anywhere in its path, with exit 2. One that exists already still opens.
 
 ## Rules that must always hold
 1. Every verse rhymes and scans when I read it aloud, whatever my total and my color.
@@ -49,7 +49,7 @@
   offer hasn't then been given, and later hours offer what they would have.
 - Anything else after `appeal` or `1` gets a hint that lists the words. The help at ten o'clock
   shows how to choose. Both fit in 80 columns.
-- If I give an excuse again in one night, he says that he has heard it tonight, instead of rebutting
+- I may give an excuse again in a night. He says that he has heard it tonight, instead of rebutting
   it. Each giving is cited, quoted two hours later and listed on the back page, but he reviews the
   excuse only once at dawn. The menu and the back page mark only those from earlier nights.
 - The colors are green, red, blue, pink, gold, white and mauve. Purple and violet count as mauve,
@@ -70,6 +70,8 @@
 - `--keep` never overwrites: a file that exists is refused before the night begins. If saving fails
   at the end, the case is printed. Both exit with 1, as lost input or output does. A bad option
   exits with 2.
+- The names that he would give his own cases and records are reserved, exactly as he spells them.
+  `--keep` refuses one as a bad option, in any folder, whether or not the file exists.
 
 ### With a cabinet
 - The first night has the notices that it would have without one. Later nights give their number

@@ -31,6 +31,8 @@ that you left in and the regulation that let you stay, and tells the jokes that 
 If you quit, the next sitting takes up that night. Each sitting adds its case, such as
 night-002-sitting-1.txt, which is yours to read, edit or take away, and a .record file, which is
 his. The record is saved first, so a crash between the two saves keeps the night but loses its case.
+Names of that form are reserved for him in every folder: `--keep` refuses one with exit 2, and so
+does `--cabinet` in the path of a new cabinet.
 
 He refuses to begin if a record that he needs is damaged or missing. He also refuses if a night has
 a later record than the one in which it reached dawn, and names both, so that you can take out the
@@ -158,6 +160,8 @@ Several of those rules rely on two jobs that are only tested:
   refuses a night that goes on past its dawn, and otherwise goes by the last sitting alone.
 - After generated changes to a cabinet while a sitting waits, that sitting is filed and counted if
   the cabinet still opens on the same records, and otherwise adds nothing.
+- `--keep` and a new `--cabinet` refuse his own names and take near misses, in a cabinet or outside
+  it, and that cabinet still opens.
 
 All of the rhyme and meter checks trust the pronunciations in words/, which were written by hand.
 

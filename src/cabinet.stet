@@ -19,6 +19,9 @@ fn sitting_of(file_name: Str) -> Sitting? {
   if is_his and sitting.night >= 1 and sitting.number >= 1 { sitting } else { none }
 }
 
+// Whatever has such a name in a cabinet, he takes it for the work of a sitting.
+pub fn is_reserved(name: Str) -> Bool { sitting_of(name) is not none }
+
 // Returns the number of each night's last sitting.
 fn last_sittings(file_names: [Text]) -> Map<Int, Int> {
   var found = Map<Int, Int>()

@@ -163,6 +163,23 @@ fn begin(seed: Int?, opened: Cabinet?) -> Night {
   shift
 }
 
+// An option would give something a name that he keeps for his own files.
+data Reserved { option: LogLine, name: Text }
+
+// Any folder may be a cabinet, so it doesn't matter where the name would go.
+fn check_names(options: Options) {
+  if options.keep?.path().name()?.bytes.utf8() is some(name) and cabinet.is_reserved(name) {
+    fail Reserved { option: "--keep", name }
+  }
+
+  // A new cabinet is made along with the folders above it.
+  if options.cabinet is some(folder)
+      and folder.setting().path_text().split('/').first_where(cabinet.is_reserved) is some(name)
+      and not io.exists(folder.path()) {
+    fail Reserved { option: "--cabinet", name }
+  }
+}
+
 fn play(options: Options) {
   // However the night ends, the case is kept, and it has every reply that he has served.
   claim after Night.new returned _ {
@@ -189,6 +206,8 @@ fn play(options: Options) {
   claim Cabinet.file.calls.size <= 1
   claim before io.save_new(_, _, _) { begin returned _ }
 
+  check_names(options)
+
   // It's kinder to say this at dusk than at dawn.
   if options.keep is some(file) and io.exists(file.path()) { fail io.error(file.path(), :exists) }
 
@@ -206,6 +225,10 @@ fn main() -> u8 {
   options = cli.read<Options>("aurora") catch e { return cli.report(e) }
   play(options) catch e {
     return match e {
+      Reserved(taken) => io.report(
+        2,
+        "aurora: {taken.option}: the name {taken.name} is reserved for his own cases and records",
+      )
       StillOpen(open) => io.report(
         2,
         "aurora: case no. {open.seed} is adjourned, so finish that first, with no other --seed",
