@@ -223,6 +223,13 @@ test "a pattern's alternative couplets take their turn too" (seeds: [Int; 4]) {
   }
 }
 
+test "the fine doesn't end on last night's joke, if it has a fresh couplet" {
+  nights = typed([(250, "1 4 4 4 4 4 4 2"), (251, "1 4 4 4 4 4 4 2")])
+  joke = "It is the finest fine I've ever seen."
+  expect nights.map(shift => (printed_total(shift), shift.case_file().contains(joke)))
+    == [(419, true), (413, false)]
+}
+
 test "no night repeats a line, however many have gone before" (visits: Visits) {
   for shift in played(visits) {
     lines = verse_lines(shift.served)
