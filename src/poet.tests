@@ -103,12 +103,17 @@ test "every pattern that cites, strikes off or itemizes an offense says its pric
   }
 }
 
-// Returns every couplet that he could make of a pattern.
-fn all_couplets(pattern: Pattern, facts: [Fact]) -> List<Text> {
-  seconds = scanning_lines(pattern.form, 1, pattern.lines[1], facts)
-  scanning_lines(pattern.form, 0, pattern.lines[0], facts).flat_map(first => {
-    seconds.filter(second => lexicon.rhymes(first, second)).map(second => "{first} {second}")
-  })
+// Returns the lines of every stanza that he could make of a pattern.
+fn all_stanzas(pattern: Pattern, facts: [Fact]) -> List<List<Text>> {
+  var stanzas: List<List<Text>> = [[]]
+  for at, wordings in pattern.lines {
+    lines = scanning_lines(pattern.form, at, wordings, facts)
+    stanzas = stanzas.flat_map(start => {
+      lines.filter(line => pattern.form.rhymes_after(start, line)).map(line => copy start + [line])
+    })
+  }
+
+  stanzas
 }
 
 test "every total is heard as itself, in whole pounds, however he words it" {
@@ -117,7 +122,9 @@ test "every total is heard as itself, in whole pounds, however he words it" {
   patterns = book.patterns.filter(pattern => pattern.passages.has(passage))
   expect patterns.all(pattern => pattern.form.line_count() == 2)
 
-  couplets = patterns.flat_map(pattern => all_couplets(pattern, [phrased.total(total)]))
+  couplets = patterns
+    .flat_map(pattern => all_stanzas(pattern, [phrased.total(total)]))
+    .map(lines => lines.join(" "))
   expect not couplets.is_empty()
   expect couplets.filter(couplet => heard_sum(couplet) != total) == []
 }
@@ -138,6 +145,48 @@ test "every wording in the book can be used" {
   }
 
   expect unusable == []
+}
+
+// Returns the last word of each line that he had a choice of.
+fn chosen_rhymes(pattern: Pattern, lines: [Text]) -> List<Text> {
+  var rhymes = List<Text>()
+  for at, line in lines {
+    if pattern.lines[at].size > 1 { rhymes.extend(lexicon.words(line).last_items(1)) }
+  }
+
+  rhymes
+}
+
+// Returns how often the most used of the rhymes has been heard, which is 0 if they're all fresh.
+fn staleness(rhymes: [Text], heard: [Text]) -> Int {
+  rhymes.map(rhyme => heard.count(other => other == rhyme)).max() else panic("he had a choice")
+}
+
+// Has him use the pattern at `at` once a night, with that night's facts.
+fn expect_freshest_rhymes(at: Int, nights: [List<Fact>], seed: Int) {
+  pattern = book.patterns[at]
+  passage = pattern.passages[0]
+  rivals = positions_where(other => other.passages.has(passage)).filter(other => other != at)
+
+  var tellings = Map<Joke, Int>(), heard = List<Text>()
+  for night, facts in nights {
+    var poet = Poet { rng: random.stream(seed, night), spent: Set.of(rivals), tellings }
+    rhymes = chosen_rhymes(pattern, poet.compose(passage, facts).lines)
+    possible = all_stanzas(pattern, facts).map(lines => chosen_rhymes(pattern, lines))
+    expect possible.filter(other => staleness(other, heard) < staleness(rhymes, heard)) == []
+
+    heard.extend(rhymes)
+    for joke in poet.told { tellings.increment(joke) }
+  }
+}
+
+// Neighboring facts, such as £413 and £414, are the likeliest to compete for a rhyme.
+test "night after night, no stanza has a staler rhyme than it needs" {
+  set_time_limit(120s)
+  at = each(positions_where(pattern => pattern.lines.any(wordings => wordings.size > 1)))
+  for seed, neighbors in situations(book.patterns[at]).chunks(7).list() {
+    expect_freshest_rhymes(at, copy neighbors + neighbors.reversed(), seed)
+  }
 }
 
 // Returns his memory of a night that was spent on one move.
