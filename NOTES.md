@@ -84,8 +84,11 @@
 - An excuse from an earlier night is marked "(heard before)" on the menu. He says that he has heard
   it instead of rebutting it, and the back page gives the night that it was first given on.
 - He takes a subplot, second offense, clamping attempt or stanza that earlier nights have used
-  least. Where a stanza has a choice of lines, he takes the rhymes that he has used least. The seed
-  settles ties, and gives the prices, menus and running order that it would without a cabinet.
+  least. The seed settles ties, and gives the prices, menus and running order that it would without
+  a cabinet.
+- Where a stanza has a choice of lines, he words it wholly with rhymes that he hasn't used there, if
+  he can. Otherwise its most used rhyme is as little used as it can be, and within that, each line
+  in turn takes its least used. A rhyme is a line's last word, even a total's.
 - A night is an earlier one only once it has reached dawn. Until then each sitting takes it up, with
   its heading and latest notice. A `--seed` other than its own is refused, with exit 2.
 - Each sitting leaves two files, even if it took no answer: his record, and then the case. If either

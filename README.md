@@ -152,6 +152,8 @@ Several of those rules rely on two jobs that are only tested:
   agree with what the earlier nights printed. Stanzas take their turn, no night repeats a line, and
   the seed gives the prices, answers and running order that it would alone. The searches above for a
   passage that runs out are of first nights. A later night asks for each new passage at most once.
+- Each pattern with a choice of lines is used for nights on end, through all the facts that it can
+  take, and compared with every other wording. He never takes a used rhyme if one is wholly fresh.
 - A generated night, and the one after it, are the same wherever it's adjourned. A record is refused
   if it's cut short or any one bit changes. A power cut or a failing disk, at any point in filing,
   leaves the night counted once or not at all, and the earlier files as they were. Of two sittings

@@ -53,19 +53,38 @@ fn find_rhymes(form: Form, candidates: [List<Text>], chosen: List<Text>) -> Stan
   none
 }
 
-fn Poet.draft(edit self, pattern: Pattern, facts: [Fact]) -> Stanza? {
-  var candidates = List<List<Text>>()
-  for at, wordings in pattern.lines {
-    var lines = scanning_lines(pattern.form, at, wordings, facts)
-    @rng.shuffle(edit lines)
-    if wordings.size > 1 {
-      lines.sort_by(line => @times_told(pattern.ending_joke(line)))
-    }
+// `uses` counts the times that earlier nights chose this line's rhyme, in this pattern.
+data Candidate { line: Text, uses: Int }
 
-    candidates.push(lines)
+// Returns the wordings of the pattern's line number `at` that scan, with the least used rhyme
+// first.
+fn Poet.candidates(edit self, pattern: Pattern, at: Size, facts: [Fact]) -> List<Candidate> {
+  wordings = pattern.lines[at]
+  var lines = scanning_lines(pattern.form, at, wordings, facts)
+  @rng.shuffle(edit lines)
+  var found = lines.map(line => {
+    uses = if wordings.size > 1 { @times_told(pattern.ending_joke(line)) } else { 0 }
+    Candidate { line, uses }
+  })
+
+  found.sort_by(candidate => candidate.uses)
+  found
+}
+
+fn Poet.draft(edit self, pattern: Pattern, facts: [Fact]) -> Stanza? {
+  by_line = List.filled_by(pattern.lines.size, at => @candidates(pattern, at, facts))
+
+  // A fresh line may rhyme only with a stale one. So he tries the whole stanza with his freshest
+  // rhymes, and lets in staler ones only as he has to.
+  limits = Set.of(by_line.flat_map(choices => choices.map(choice => choice.uses)))
+  for limit in limits.keys().sorted() {
+    allowed = by_line.map(
+      choices => choices.filter(choice => choice.uses <= limit).map(choice => copy choice.line)
+    )
+    if find_rhymes(pattern.form, allowed, []) is some(found) { return found }
   }
 
-  find_rhymes(pattern.form, candidates, [])
+  none
 }
 
 spec fn is_pattern_for(at: Int, passage: Str) -> Bool {
