@@ -807,3 +807,15 @@ test "whatever an option names, just his own names are refused, and my cabinet s
     expect next_arrears("c") == ["£357"]
   })
 }
+
+test "a space before the final full stop doesn't matter, and a stop alone gets a hint"
+    with scenarios {
+  with_tool(() => {
+    stopped = type_lines("--seed 14", "appeal ., 1 ., 4 ., red ., quit .")
+    expect stopped == type_lines("--seed 14", "appeal, 1, 4, red, quit")
+
+    // The first is the help at ten o'clock.
+    (played, kept) = tear(type_lines("--seed 14", "., 4, quit").stdout)
+    expect played.count("\nType 1 to 4") == 2 and kept == case_14("4, quit")
+  })
+}
