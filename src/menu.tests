@@ -83,6 +83,24 @@ test "anything else gets a hint" {
   expect interpret(opened(), "color tartan") is :retry(hint) and hint.contains("red, blue")
 }
 
+// One word of each kind that he knows, one that he doesn't, and no word at all.
+const vocabulary = [
+  "", "appeal", "1", "sorry", "4", "quit", "wind", "change", "colour", "to", "red", "green",
+  "tartan",
+]
+
+test "extra spaces and a final full stop never change what a line means" {
+  played = opened()
+  words = [each(vocabulary), each(vocabulary), each(vocabulary)].filter(word => word != "")
+  meaning = interpret(played, words.join(" "))
+  for extra in ["", " ", " \t "] {
+    for ending in ["", ".", ".{extra}"] {
+      line = "{extra}{words.join(" {extra}")}{extra}{ending}"
+      expect (line, interpret(played, line)) == (line, meaning)
+    }
+  }
+}
+
 test "no line changes the aurora to the color that it is" (line: Text) {
   expect interpret(opened(), line) != :answer(:color(:green))
 }
