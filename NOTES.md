@@ -28,6 +28,7 @@
 14. He never chooses silently between two endings of one night.
 15. When he says that a sitting is filed in the cabinet, the next sitting opens that cabinet and
     counts it.
+16. Extra spaces and a final full stop never change what my answer means.
 
 ## Other rules
 - His accent is British, and decides what rhymes and scans: "been" rhymes with "Fourteen", and
@@ -62,7 +63,8 @@
 - The aurora is always allowed to stay. The regulation suits its most frequent move, and a tie goes
   to the later one. Of that move's two regulations he takes the one that he didn't use last, however
   many nights ago that was. If he has used neither, the seed picks.
-- A line that he doesn't understand gets a hint, and doesn't use up the hour.
+- A line that he doesn't understand gets a hint, and doesn't use up the hour. That includes a full
+  stop alone, and an answer that ends in two.
 - The case prints on the screen, unless `--keep` names a file or `--cabinet` a folder.
 - Quitting, or the end of the input, adjourns the case, which is still printed, saved or filed. So
   does a failure of the input or the output. Ctrl-C, or another signal, abandons the sitting, even

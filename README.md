@@ -136,6 +136,8 @@ Several of those rules rely on two jobs that are only tested:
   about fifteen minutes on four cores, so the gate leaves it out. Here and above, one color or
   excuse that hasn't been used yet stands for the others, and the latest excuse for any that's
   repeated.
+- Extra spaces and a final full stop change the meaning of no phrase of up to three words, from a
+  sample of each kind that he knows.
 - In generated nights, choosing excuses changes no figure in the case. An excuse that's given all
   night is cited and quoted as any other would be, and reviewed once.
 - In generated nights no line is repeated, every excuse comes back, the endings fit the answers, the

@@ -49,11 +49,12 @@ fn choose_excuse(word: Str) -> Choice {
 }
 
 fn phrase_of(line: Str) -> Text {
-  line.lower_ascii().words().list().join(" ").trim_suffix(".").replace("colour", "color")
+  spaced = line.lower_ascii().words().list().join(" ")
+  spaced.trim_suffix(".").trim_end().replace("colour", "color")
 }
 
 spec fn is_choice_of(phrase: Str, excuse: Excuse) -> Bool {
-  phrase.cut(' ') is ("appeal" | "1", some(rest)) and rest.trim() == aurora.keyword(excuse)
+  phrase.cut(' ') is ("appeal" | "1", some(rest)) and rest == aurora.keyword(excuse)
 }
 
 pub fn interpret(case: Case, line: Str) -> Choice {
@@ -77,7 +78,7 @@ pub fn interpret(case: Case, line: Str) -> Choice {
   if move_named(phrase) is some(move) { return :answer(case.offer(move)) }
 
   if phrase.cut(' ') is (first_word, some(rest)) and move_named(first_word) == :appeal {
-    return choose_excuse(rest.trim())
+    return choose_excuse(rest)
   }
 
   // What's left may be a color, alone or as in "change color to red".
