@@ -92,6 +92,9 @@ The old jokes stay as they are on later nights, even where they speak as if you 
   fails, he still tries to keep the case, and if saving or filing fails, he tries to print it. A
   sitting is filed at most once, and one that he refuses to begin saves nothing. That the screen
   showed the same words during play is only tested. None of this covers Ctrl-C, which keeps nothing.
+- *A changed cabinet.* He files nothing unless he has read the cabinet again, and got the same
+  nights, adjournment and sitting's number as at the start. That he does file in one that hasn't
+  changed, and that the next sitting then counts it, are only tested.
 
 Several of those rules rely on two jobs that are only tested:
 - *Taking your answer:* reading the line, tidying its capitals, spaces and full stop, understanding

@@ -161,6 +161,17 @@ pub fn Cabinet.file(self, shift: Night) -> Text {
     io.save_new.calls.size == 2 and io.save_new(data: shift.case_file().bytes) returned _
   }
 
+  // He adds nothing unless he has looked again, and found the same nights and latest sitting.
+  claim before io.save_new(_, _, _) {
+    last survey returned now
+      and now.past == @past
+      and now.adjourned == @adjourned
+      and now.present == @present
+      and now.seal == @seal
+  }
+
+  claim io.make_folders never called
+
   if not @is_unchanged() { fail Changed {} }
 
   record_name = @present.record_name()

@@ -91,6 +91,12 @@ fn keep_case(shift: Night, destination: cli.File?, opened: Cabinet? = none) {
     io.save_new called or (Cabinet.file failed cabinet.Changed and print_case called)
   }
 
+  claim if succeeds {
+    save_case returned _ or print_case returned _ or file_case returned _
+  }
+
+  claim Cabinet.file.calls.size <= 1
+
   if opened is some(drawer) {
     file_case(shift, drawer) catch e {
       // The case has been printed, or else the output is lost, so this only has to save it.
