@@ -4,6 +4,9 @@
 - May a cabinet's own folder have one of his reserved names? The ticket speaks only of `--keep`, but
   `--cabinet x/night-009-sitting-1.txt` would lock me out of x in the same way. So he refuses a new
   cabinet with such a name anywhere in its path, with exit 2. One that exists already still opens.
+- Should a total's last word count as a used rhyme? It does, as the ticket speaks of wording a
+  stanza "wholly" with fresh ones. Most totals end in "more", so once he has used that, he may
+  repeat a joke, though others that rhyme with "more" are still unused.
 
 ## Rules that must always hold
 1. Every verse rhymes and scans when I read it aloud, whatever my total and my color.
@@ -19,8 +22,8 @@
 7. The case that I keep has every notice, word for word.
 8. He never says that I'm now a color that I'm not.
 9. He remembers just what happened. I owe the sum of my nights' fines, each counted once, and he
-   recalls no fine, color, excuse or regulation that wasn't mine, unless I put in a stranger's record
-   that leaves no trace (see below).
+   recalls no fine, color, excuse or regulation that wasn't mine, unless I put in a stranger's
+   record that leaves no trace (see below).
 10. A night comes out word for word the same, however often I adjourn it.
 11. Nothing in the cabinet is ever overwritten or removed.
 12. The excuse that he takes down is the one that I chose.

@@ -41,9 +41,9 @@ only night's or follows your adjournment, if the two cabinets agree on all the n
 takes that one for yours.
 
 He looks again just before he files. If the cabinet no longer opens on the same nights and the same
-latest sitting, he adds nothing, says that it has changed, and prints the case, with exit 1. A change
-in the very instant of filing, between that look and his saves, can slip by. Even then he overwrites
-nothing.
+latest sitting, he adds nothing, says that it has changed, and prints the case, with exit 1. A
+change in the very instant of filing, between that look and his saves, can slip by. Even then he
+overwrites nothing.
 
 The old jokes stay as they are on later nights, even where they speak as if you hadn't met.
 
@@ -158,7 +158,7 @@ Several of those rules rely on two jobs that are only tested:
   the seed gives the prices, answers and running order that it would alone. The searches above for a
   passage that runs out are of first nights. A later night asks for each new passage at most once.
 - Each pattern with a choice of lines is used for nights on end, through all the facts that it can
-  take, and compared with every other wording. He never takes a used rhyme if one is wholly fresh.
+  take, and compared with every other wording. If any has only fresh rhymes, so does his.
 - A generated night, and the one after it, are the same wherever it's adjourned. A record is refused
   if it's cut short or any one bit changes. A power cut or a failing disk, at any point in filing,
   leaves the night counted once or not at all, and the earlier files as they were. Of two sittings
