@@ -122,7 +122,7 @@ const any_night = EarlierNight {
 fn leave(trace: Trace, sitting: Sitting, previous: Seal) {
   name = sitting.record_name()
   ending =
-    Record.dawn(EarlierNight { ..any_night, fine: 10 * sitting.number }).encode(name, previous)
+    Record.dawn(EarlierNight { ..any_night, fine: 100 + sitting.number }).encode(name, previous)
   adjournment = Record.adjourned(Adjournment { seed: sitting.number, answers: [] })
   match trace {
     :nothing => {}
@@ -161,7 +161,7 @@ test "whatever its sittings left, a night never goes on past an ending" {
 
   // Otherwise only the last sitting matters.
   match last_trace {
-    :dawn => expect verdict() == "{earlier_fines + [10 * last.number]}, taking up 0"
+    :dawn => expect verdict() == "{earlier_fines + [100 + last.number]}, taking up 0"
     :adjourned => expect verdict() == "{earlier_fines}, taking up {last.number}"
     :damaged => expect open("c") fails Spoiled { night, fault: :damaged(last.record_name()) }
     else => expect open("c") fails Spoiled { fault: :unreadable(_), .. }
