@@ -819,3 +819,117 @@ test "a space before the final full stop doesn't matter, and a stop alone gets a
     expect played.count("\nType 1 to 4") == 2 and kept == case_14("4, quit")
   })
 }
+
+test "q is short for quit, and sorry for an apology" with scenarios {
+  with_tool(() => {
+    (short, long, total) = each(("1, q, 4", "1, quit", "£107"), ("sorry", "2", "£65"))
+    run = type_lines("--seed 14", short)
+    expect run == type_lines("--seed 14", long)
+    kept = tear(run.stdout).1
+    expect kept.contains("Adjourned.") and rows_of(kept).last() == ("Total", total)
+  })
+}
+
+test "a near miss gets a hint, and doesn't use up the hour" with scenarios {
+  with_tool(() => {
+    (played, kept) = tear(type_lines("--seed 14", each("4..", "4 . .", "to red")).stdout)
+
+    // The first is the help at ten o'clock.
+    expect played.count("\nType 1 to 4") == 2 and kept == case_14("quit")
+  })
+}
+
+test "a color can be asked for in a phrase" with scenarios {
+  with_tool(() => {
+    kept = case_14("change colour to blue, 3 to violet")
+    expect kept.lines().filter_map(line => line.strip_prefix("Your answer:  "))
+      == ["Change color to blue.", "Change color to mauve."]
+  })
+}
+
+test "--help lists the options, and begins no night" with scenarios {
+  with_tool(() => {
+    run = sit("--help", whole_night)
+    expect run.exit_code == 0 and not run.stdout.contains("Will the owner")
+    expect ["--seed", "--keep", "--cabinet"].all(option => run.stdout.contains(option))
+  })
+}
+
+test "a case that's filed and saved is the same in both places, and he names each" with scenarios {
+  with_tool(() => {
+    run = sit("-s 14 --cabinet c/ -k mine.txt", "1")
+    expect run.exit_code == 0 and run.stdout.ends_with("""
+
+      The whole case is filed in c/night-001-sitting-1.txt.
+
+      The whole case is filed in mine.txt.
+
+      """)
+    kept = filed_case(run)
+    expect read_file("mine.txt") == kept and rows_of(kept).last() == ("Total", "£107")
+  })
+}
+
+fn remove_sitting(path: Str) {
+  for kind in ["record", "txt"] { remove_file("{path}.{kind}") }
+}
+
+test "he refuses a cabinet that has lost a night" with scenarios {
+  with_tool(() => {
+    for seed in [14, 15, 16] {
+      _ = filed_case(sit("--seed {seed} --cabinet c", whole_night))
+    }
+
+    remove_sitting("c/night-002-sitting-1")
+    expect sit("--cabinet c", "")
+      == CommandResult { exit_code: 1, stderr: "aurora: night 2 is missing from the cabinet\n" }
+  })
+}
+
+test "he refuses a cabinet that has lost the end of a night" with scenarios {
+  with_tool(() => {
+    _ = filed_case(sit("--seed 14 --cabinet c", "quit"))
+    _ = filed_case(sit("--cabinet c", whole_night))
+    _ = filed_case(sit("--seed 15 --cabinet c", whole_night))
+    remove_sitting("c/night-001-sitting-2")
+    expect sit("--cabinet c", "") == CommandResult {
+      exit_code: 1,
+      stderr: "aurora: the end of night 1 is missing from the cabinet\n",
+    }
+  })
+}
+
+test "if the latest sitting's files are both gone, he goes on from the one before" with scenarios {
+  with_tool(() => {
+    for seed in [14, 15] {
+      _ = filed_case(sit("--seed {seed} --cabinet c", whole_night))
+    }
+
+    remove_sitting("c/night-002-sitting-1")
+    next = filed_case(sit("--seed 16 --cabinet c", "quit"))
+    expect read_file("c/night-002-sitting-1.txt") == next
+    expect rows_of(next).last_items(3) == [
+      ("Total", "£96"),
+      ("Night 1   since the car park is parked in it", "£357"),
+      ("Owing in all", "£453"),
+    ]
+  })
+}
+
+test "a case that can be neither filed nor saved is printed once, and he reports both"
+    with scenarios {
+  with_tool(() => {
+    late = sit_after("--seed 14 --cabinet c --keep nodir/case.txt", whole_night, () => {
+      _ = filed_case(sit("--seed 99 --cabinet c", "quit"))
+    })
+
+    expect rows_of(unfiled_case(late)).last() == ("Total", "£357")
+    expect late.stdout.count("=== Account") == 1
+    [first, second] = late.stderr.lines() else panic("he reports two things")
+    expect first.contains("nodir/case.txt") and second.contains("the cabinet has changed")
+
+    expect names_in("c") == ["night-001-sitting-1.record", "night-001-sitting-1.txt"]
+    expect read_file("c/night-001-sitting-1.txt") == tear(sit("--seed 99", "quit").stdout).1
+    expect_refused("--seed 14 --cabinet c", 2, "case no. 99 is adjourned")
+  })
+}
