@@ -4,6 +4,7 @@ import io
 import ./aurora { Answer }
 import ./cabinet { Cabinet }
 import ./case { Case }
+import ./keeping { Destinations, keep_case }
 import ./memory { Memory }
 import ./menu
 import ./night { Night }
@@ -44,77 +45,6 @@ fn ask(edit input: io.Reader, case: Case) -> Answer? {
   }
 }
 
-fn print_case(shift: Night) {
-  claim if succeeds {
-    io.printed() is some(out) and out.ends_with(shift.case_file())
-  }
-
-  io.write_stdout("\n{"- ".repeat(17)}tear here{" -".repeat(17)}\n\n{shift.case_file()}")
-}
-
-// If the case can't be saved it's printed, so that the night isn't lost.
-fn save_case(shift: Night, file: cli.File) {
-  claim before io.save_new(_, contents, _) { contents == shift.case_file().bytes }
-  claim io.save_new called
-  claim if succeeds { io.save_new returned _ }
-  claim io.save_new returned _ or print_case called
-
-  io.save_new(file.path(), shift.case_file()) catch e {
-    print_case(shift) catch _ {}  // If the output is lost too, it's the file that he reports.
-    fail e
-  }
-
-  io.write_stdout("\nThe whole case is filed in {file.text()}.\n")
-}
-
-// As with saving, a case that can't be filed is printed.
-fn file_case(shift: Night, opened: Cabinet) {
-  claim Cabinet.file called
-  claim io.save_new called or Cabinet.file failed cabinet.Changed
-  claim if succeeds { Cabinet.file returned _ }
-  claim Cabinet.file returned _ or print_case called
-
-  name = opened.file(shift) catch e {
-    print_case(shift) catch _ {}
-    fail e
-  }
-
-  io.write_stdout(
-    "\nThe whole case is filed in {opened.folder.display().trim_suffix("/")}/{name}.\n"
-  )
-}
-
-fn keep_case(shift: Night, destination: cli.File?, opened: Cabinet? = none) {
-  claim if destination is none and opened is none { print_case called }
-  claim if destination is not none { io.save_new called }
-  claim if opened is not none {
-    io.save_new called or (Cabinet.file failed cabinet.Changed and print_case called)
-  }
-
-  claim if succeeds {
-    save_case returned _ or print_case returned _ or file_case returned _
-  }
-
-  claim Cabinet.file.calls.size <= 1
-
-  if opened is some(drawer) {
-    file_case(shift, drawer) catch e {
-      // The case has been printed, or else the output is lost, so this only has to save it.
-      if destination is some(file) {
-        io.save_new(file.path(), shift.case_file()) catch other { Log.line("aurora: {other}") }
-      }
-
-      fail e
-    }
-  }
-
-  if destination is some(file) {
-    save_case(shift, file)
-  } else if opened is none {
-    print_case(shift)
-  }
-}
-
 // Serves notices and takes answers, until dawn or until the player stops.
 fn correspond(edit shift: Night, pauses_at_dawn: Bool) {
   claim has_every_reply(shift)
@@ -142,12 +72,12 @@ spec fn has_every_reply(kept: Night) -> Bool {
 data StillOpen { seed: Int }
 
 // Takes up the night that was adjourned, if there is one, or else begins the next.
-fn begin(seed: Int?, opened: Cabinet?) -> Night {
+fn begin(seed: Int?, cabinet: Cabinet?) -> Night {
   claim if succeeds { has_every_reply(result) }
 
   // An adjourned night goes on with its own seed and answers, and with the same past.
-  claim if succeeds { result.case.past == (opened?.past else Memory {}) }
-  claim if opened?.adjourned is some(adjourned) {
+  claim if succeeds { result.case.past == (cabinet?.past else Memory {}) }
+  claim if cabinet?.adjourned is some(adjourned) {
     fails == (seed is some(asked) and asked != adjourned.seed)
       and if succeeds {
         result.seed == adjourned.seed
@@ -155,8 +85,8 @@ fn begin(seed: Int?, opened: Cabinet?) -> Night {
       }
   }
 
-  past = opened?.past else Memory {}
-  adjourned = opened?.adjourned else return Night(seed else Random.below(1_000_000), past)
+  past = cabinet?.past else Memory {}
+  adjourned = cabinet?.adjourned else return Night(seed else Random.below(1_000_000), past)
   if seed is some(asked) and asked != adjourned.seed { fail StillOpen { seed: adjourned.seed } }
 
   var shift = Night(adjourned.seed, past)
@@ -187,26 +117,18 @@ fn check_names(options: Options) {
 }
 
 fn play(options: Options) {
-  // However the night ends, the case is kept, and it has every reply that he has served.
+  // However the night ends, he tries to keep the case, and it has every reply that he has served.
   claim after Night.new returned _ {
-    if options.keep is none and options.cabinet is none {
-      print_case called
-    } else if options.keep is none {
-      io.save_new called or (Cabinet.file failed cabinet.Changed and print_case called)
-    } else {
-      io.save_new called
-    }
+    keeping.has_tried(options.cabinet is not none, options.keep is not none)
   }
 
   claim if succeeds {
-    save_case returned _ or print_case returned _ or file_case returned _
+    keeping.is_kept(options.cabinet is not none, options.keep is not none)
   }
 
-  claim if succeeds and options.keep is not none { save_case returned _ }
-  claim if succeeds and options.cabinet is not none { file_case returned _ }
   claim before Cabinet.file(_, kept) { has_every_reply(kept) }
-  claim before save_case(kept, _) { has_every_reply(kept) }
-  claim before print_case(kept) { has_every_reply(kept) }
+  claim before keeping.save_case(kept, _) { has_every_reply(kept) }
+  claim before keeping.print_case(kept) { has_every_reply(kept) }
 
   // A sitting is filed only once, and one that's refused saves nothing.
   claim Cabinet.file.calls.size <= 1
@@ -215,16 +137,22 @@ fn play(options: Options) {
   check_names(options)
 
   // It's kinder to say this at dusk than at dawn.
-  if options.keep is some(file) and io.exists(file.path()) { fail io.error(file.path(), :exists) }
+  if options.keep is some(target) and io.exists(target.path()) {
+    fail io.error(target.path(), :exists)
+  }
 
-  opened = options.cabinet.map(folder => cabinet.open(folder.path()))
-  var shift = begin(options.seed, opened)
-  correspond(edit shift, pauses_at_dawn: options.keep is none and opened is none) catch e {
-    keep_case(shift, options.keep, opened)
+  destinations = Destinations {
+    cabinet: options.cabinet.map(folder => cabinet.open(folder.path())),
+    keep: options.keep,
+  }
+
+  var shift = begin(options.seed, destinations.cabinet)
+  correspond(edit shift, pauses_at_dawn: destinations.is_screen()) catch e {
+    keep_case(shift, destinations)
     fail e
   }
 
-  keep_case(shift, options.keep, opened)
+  keep_case(shift, destinations)
 }
 
 fn main() -> u8 {
@@ -240,10 +168,7 @@ fn main() -> u8 {
         "aurora: case no. {open.seed} is adjourned, so finish that first, with no other --seed",
       )
       cabinet.Spoiled(spoiled) => io.report(1, "aurora: {spoiled}")
-      cabinet.Changed(_) => io.report(
-        1,
-        "aurora: the cabinet has changed since this sitting began, so the sitting doesn't count",
-      )
+      keeping.Mishap(mishap) => io.report(1, "aurora: {mishap}")
       io.Error(error) => io.report(1, "aurora: {error}")
     }
   }

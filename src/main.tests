@@ -170,7 +170,7 @@ fn keep_two_hours() -> u8 {
   options = cli.read<Options>("aurora") catch e { return cli.report(e) }
   var shift = Night(7)
   for move in [Move.appeal, :spread] { _ = shift.answer(shift.case.offer(move)) }
-  keep_case(shift, options.keep) catch _ { return 1 }
+  keep_case(shift, Destinations { cabinet: none, keep: options.keep }) catch _ { return 1 }
   0
 }
 
