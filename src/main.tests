@@ -6,19 +6,18 @@ import server/scenarios {
 }
 import ./aurora { Move }
 import ./helpers { Reply }
-import ./reader { read_notice, rows_of }
+import ./player {
+  Ending, Line, Session, all_files, evidence_in, expect_refused, filed_case, has_all_of,
+  move_folder, names_in, next_arrears, printed_case, remove_file, remove_sitting, sit, sit_after,
+  tear, unfiled_case, verse_under, whole_night, without_prompts, words_for,
+}
+import ./reader { rows_of }
 
 fn with_tool(scene: fn()) { scenarios.run(main, autostart: false, scene) }
 
-// Returns what was printed during play, and the case file that was printed after it.
-fn tear(output: Str) -> (Text, Text) {
-  (played, some(rest)) = output.cut_text("tear here") else panic("no case file was printed")
-  (played, rest.cut_text("\n\n").1 else panic("the case file is empty"))
-}
-
 test "the case file repeats every notice, word for word" with scenarios {
   with_tool(() => {
-    run = run_command("--seed 7", input: "1\n2\n3\n4\n1\nred\n2\n4\n")
+    run = sit("--seed 7", "1, 2, 3, 4, 1, red, 2, 4")
     expect run.exit_code == 0
     (played, kept) = tear(run.stdout)
     notices = played.split_text("\n=== ")[1..].map(text => {
@@ -33,43 +32,12 @@ test "the case file repeats every notice, word for word" with scenarios {
 
 test "a red curtain is called back as red, on the screen and in the kept case" with scenarios {
   with_tool(() => {
-    run = run_command("--seed 14 --keep case.txt", input: "red\n1\n2\n4\n1\n2\n4\n4\n")
+    run = sit("--seed 14 --keep case.txt", "red, 1, 2, 4, 1, 2, 4, 4")
     for text in [run.stdout, read_file("case.txt") else panic("the case wasn't kept")] {
       ending = text.cut_text("END OF SHIFT").1 else panic("the shift didn't end")
       expect ending.contains(" red ") and not ending.contains("green")
     }
   })
-}
-
-type Typed = reply(Reply) | nonsense
-type Ending = end_of_input | quit | dawn
-type Session = List<Typed> where it.size <= 10
-
-fn input_for(session: Session, ending: Ending) -> Text {
-  lines = session.map(typed => match typed {
-    :reply(:named(color)) => "{color.name}\n"
-    :reply(:chosen(excuse)) => "appeal {aurora.keyword(excuse)}\n"
-    :reply(:repeated) => "1 plates\n"  // It's a repeat from the second time on.
-    :reply(move) => "{move}\n"
-    :nonsense => "what\n"
-  })
-
-  lines.join("") + match ending {
-    :end_of_input => ""
-    :quit => "quit\n1\n"
-    :dawn => "1\n2\n3\n4\n1\n2\n3\n4\n"
-  }
-}
-
-// Returns what was shown during play, less the questions and the hints that followed them.
-fn without_prompts(played: Str) -> Text {
-  played.split_text("\n\n")
-    .filter(
-      block => not ["How does the", "Press Enter", "- - -", "The whole case"].any(
-        prompt => block.starts_with(prompt)
-      )
-    )
-    .join("\n\n")
 }
 
 test "however a night goes, the case that's kept is just what was shown" (
@@ -78,9 +46,9 @@ test "however a night goes, the case that's kept is just what was shown" (
   ending: Ending,
 ) with scenarios {
   with_tool(() => {
-    input = input_for(session, ending)
-    printing = run_command("--seed {seed}", input: input)
-    saving = run_command("--seed {seed} --keep case.txt", input: input)
+    lines = ending.after(words_for(seed, session))
+    printing = sit("--seed {seed}", lines)
+    saving = sit("--seed {seed} --keep case.txt", lines)
     expect printing.exit_code == 0 and saving.exit_code == 0
 
     (played, kept) = tear(printing.stdout)
@@ -100,16 +68,17 @@ test "however a night goes, the case that's kept is just what was shown" (
 
 test "a line that isn't understood doesn't use up the hour" with scenarios {
   with_tool(() => {
-    (played, kept) = tear(run_command("--seed 7", input: "what\n\ngreen\n4\n").stdout)
+    (played, kept) = tear(sit("--seed 7", "what, , green, 4").stdout)
     expect played.contains("You are green already.")
-    expect kept == tear(run_command("--seed 7", input: "4\n").stdout).1
+    expect kept == printed_case(7, "4")
   })
 }
 
 test "quitting, or the end of the input, adjourns the case and prints it" with scenarios {
   with_tool(() => {
-    for input in ["1\nquit\n4\n", "1"] {
-      kept = tear(run_command("--seed 7", input: input).stdout).1
+    // The second ends in the middle of a line.
+    for run in [sit("--seed 7", "1, quit, 4"), run_command("--seed 7", input: "1")] {
+      kept = tear(run.stdout).1
       expect kept.contains("=== 11 p.m.") and not kept.contains("=== Midnight")
       expect kept.contains("Adjourned.")
     }
@@ -118,28 +87,28 @@ test "quitting, or the end of the input, adjourns the case and prints it" with s
 
 test "a night with no seed can be played again by its case number" with scenarios {
   with_tool(() => {
-    first = run_command("", input: "1\n3\n").stdout
+    first = sit("", "1, 3").stdout
     number = (first.cut_text("Case no. ").1 else panic("there's no case number")).cut('.').0
-    expect run_command("--seed {number}", input: "1\n3\n").stdout == first
+    expect sit("--seed {number}", "1, 3").stdout == first
   })
 }
 
 test "a bad option is refused" with scenarios {
-  with_tool(() => { expect run_command("--seed north").exit_code == 2 })
+  with_tool(() => { expect sit("--seed north").exit_code == 2 })
 }
 
 test "--keep saves the case that would have been printed" with scenarios {
   with_tool(() => {
-    run = run_command("--seed 7 --keep case.txt", input: "1\n4\n")
+    run = sit("--seed 7 --keep case.txt", "1, 4")
     expect run.exit_code == 0 and run.stdout.ends_with("The whole case is filed in case.txt.\n")
-    expect read_file("case.txt") == tear(run_command("--seed 7", input: "1\n4\n").stdout).1
+    expect read_file("case.txt") == printed_case(7, "1, 4")
   })
 }
 
 test "--keep refuses a file that exists, before the night begins" with scenarios {
   with_tool(() => {
     write_file("case.txt", "last night")
-    run = run_command("--keep case.txt", input: "1\n")
+    run = sit("--keep case.txt", "1")
     expect run.exit_code == 1 and run.stdout == "" and run.stderr.contains("case.txt")
     expect read_file("case.txt") == "last night"
   })
@@ -147,22 +116,20 @@ test "--keep refuses a file that exists, before the night begins" with scenarios
 
 test "a case that can't be saved is printed" with scenarios {
   with_tool(() => {
-    run = run_command("--seed 7 --keep nowhere/case.txt", input: "1\n")
+    run = sit("--seed 7 --keep nowhere/case.txt", "1")
     expect run.exit_code == 1 and run.stderr.contains("nowhere/case.txt")
-    expect run.stdout == run_command("--seed 7", input: "1\n").stdout
+    expect run.stdout == sit("--seed 7", "1").stdout
   })
 }
 
 test "of two nights that are kept in one file, the later is printed instead" with scenarios {
   with_tool(() => {
-    slow = start_command("--seed 7 --keep case.txt")
-    expect becomes_true(1s, () => slow.stdout().contains("How does the aurora answer?"))
-    expect run_command("--seed 8 --keep case.txt").exit_code == 0
+    late = sit_after("--seed 7 --keep case.txt", "1, quit", _ => {
+      expect sit("--seed 8 --keep case.txt").exit_code == 0
+    })
 
-    slow.type_text("1\nquit\n")
-    expect slow.wait_for_exit(1s) == 1
-    expect slow.stdout() == run_command("--seed 7", input: "1\n").stdout
-    expect read_file("case.txt") == tear(run_command("--seed 8").stdout).1
+    expect late.exit_code == 1 and late.stdout == sit("--seed 7", "1").stdout
+    expect read_file("case.txt") == printed_case(8)
   })
 }
 
@@ -240,7 +207,7 @@ test "whichever read or write fails, the case is saved as far as it got" with sc
     ),
     autostart: false,
     () => {
-      expect run_command("--seed 7 --keep case.txt").exit_code == 1
+      expect sit("--seed 7 --keep case.txt").exit_code == 1
       expect read_file("case.txt") == expected.case_file()
     },
   )
@@ -248,15 +215,12 @@ test "whichever read or write fails, the case is saved as far as it got" with sc
 
 test "the case is saved even if the output is lost" with scenarios {
   with_tool(() => {
-    run = start_command("--seed 7 --keep case.txt", has_piped_output: true)
-    expect becomes_true(1s, () => run.stdout().contains("How does the aurora answer?"))
-    run.close_output()
-    run.type_text("1\n")
-    expect run.wait_for_exit(1s) == 1
-    expect read_file("case.txt") == tear(run_command("--seed 7", input: "1\n").stdout).1
+    run = sit_after("--seed 7 --keep case.txt", "1", waiting => waiting.close_output())
+    expect run.exit_code == 1 and read_file("case.txt") == printed_case(7, "1")
   })
 }
 
+// The output is lost from the start, so there's no question to wait for.
 test "a failed save is reported even if the output is lost too" with scenarios {
   with_tool(() => {
     run = start_command("--seed 7 --keep nowhere/case.txt", has_piped_output: true)
@@ -273,42 +237,15 @@ test "the case is printed even if the input is lost"
   expect Stdout.out.ends_with(Night(7).case_file())
 }
 
-const spreading = "4 4 4 4 4 4 1 2"
-
-fn sit(options: Str, answers: Str) -> CommandResult {
-  run_command(options, input: answers.words().map(word => "{word}\n").join(""))
-}
-
-// Returns the case that a sitting says it has filed.
-fn filed_case(run: CommandResult) -> Text {
-  expect run.exit_code == 0 and run.stderr == "" and not run.stdout.contains("=== Account")
-  path = run.stdout.cut_text("The whole case is filed in ").1 else panic("he doesn't say where")
-  read_file(path.cut_text(".\n").0) else panic("it isn't there")
-}
-
-fn all_files() -> Map<Text, List<u8>> { main_host().edit_disk(disk => copy disk.files) }
-
-fn has_all_of(earlier: Map<Text, List<u8>>) -> Bool {
-  now = all_files()
-  earlier.all((name, contents) => now.get(name) == contents)
-}
-
-fn expect_refused(options: Str, exit_code: Int, reason: Str) {
-  before = all_files()
-  run = sit(options, spreading)
-  expect run.exit_code == exit_code and run.stdout == "" and run.stderr.contains(reason)
-  expect all_files() == before
-}
-
 test "a cabinet's first night is filed, and is the same as without one" (
   seed: Int,
   session: Session,
   ending: Ending,
 ) with scenarios {
   with_tool(() => {
-    input = input_for(session, ending)
-    (played, kept) = tear(run_command("--seed {seed}", input: input).stdout)
-    filing = run_command("--seed {seed} --cabinet my/nights", input: input)
+    lines = ending.after(words_for(seed, session))
+    (played, kept) = tear(sit("--seed {seed}", lines).stdout)
+    filing = sit("--seed {seed} --cabinet my/nights", lines)
     expect filed_case(filing) == kept
     expect without_prompts(filing.stdout) == without_prompts(played)
     expect not filing.stdout.contains("Press Enter")
@@ -317,12 +254,12 @@ test "a cabinet's first night is filed, and is the same as without one" (
 
 test "on the second night he remembers the first, and leaves its files alone" with scenarios {
   with_tool(() => {
-    first = filed_case(sit("--cabinet c --seed 14", spreading))
+    first = filed_case(sit("--cabinet c --seed 14", whole_night))
     expect rows_of(first).last() == ("Total", "£357")
     expect first.contains("may stay, since the car park is parked in it.")
 
     before = all_files()
-    second = filed_case(sit("--cabinet c --seed 15 --keep copy.txt", spreading))
+    second = filed_case(sit("--cabinet c --seed 15 --keep copy.txt", whole_night))
     expect has_all_of(before) and read_file("copy.txt") == second
 
     for said in [
@@ -350,17 +287,17 @@ test "on the second night he remembers the first, and leaves its files alone" wi
 
 test "the next sitting takes up an adjourned night, and no other" with scenarios {
   with_tool(() => {
-    adjourned = sit("--cabinet c --seed 14", "1 4 quit")
+    adjourned = sit("--cabinet c --seed 14", "1, 4, quit")
     expect rows_of(filed_case(adjourned)).last() == ("Total", "£177")
     expect_refused("--cabinet c --seed 15", 2, "case no. 14")
 
-    resumed = sit(each("--cabinet c", "--cabinet c --seed 14"), "4 4 4 4 1 2")
+    resumed = sit(each("--cabinet c", "--cabinet c --seed 14"), "4, 4, 4, 4, 1, 2")
     latest = adjourned.stdout.cut_text("=== Midnight").1 else panic("it's midnight")
     expect resumed.stdout.contains("=== Midnight{latest.cut_text("\nThe whole case").0}")
     expect not resumed.stdout.contains("=== 11 p.m.")
-    expect filed_case(resumed) == tear(sit("--seed 14", "1 4 4 4 4 4 1 2").stdout).1
+    expect filed_case(resumed) == printed_case(14, "1, 4, 4, 4, 4, 4, 1, 2")
 
-    next = filed_case(sit("--cabinet c", spreading))
+    next = filed_case(sit("--cabinet c", whole_night))
     expect next.contains("\nNight 2 of")
       and rows_of(next).count(row => row.0.starts_with("Night")) == 1
   })
@@ -375,56 +312,48 @@ test "a night is the same however often it's adjourned, and so is the next" (
   with_tool(() => {
     // The second night is the one that's broken up. A color that's showing gets only a hint.
     for folder in ["whole", "broken"] {
-      _ = sit("--cabinet {folder} --seed {seeds[0]}", "1 3 1 2 1 4 1 3")
+      _ = sit("--cabinet {folder} --seed {seeds[0]}", "1, 3, 1, 2, 1, 4, 1, 3")
     }
 
-    var all = "", pending = ""
-    for at, reply in replies {
-      typed = input_for([:reply(reply)], :end_of_input)
-      if breaks[at] {
-        _ = filed_case(
-          run_command(
-            "--cabinet broken --seed {seeds[1]}",
-            input: pending + if quits { "quit\n" } else { "" },
-          )
-        )
-        pending = ""
-      }
-
-      all.add(typed)
-      pending.add(typed)
+    lines = words_for(seeds[1], replies.map(reply => Line.reply(reply)))
+    var taken = 0
+    for at, is_break in breaks {
+      if not is_break { continue }
+      stop = if quits { Ending.quit } else { :end_of_input }
+      _ = filed_case(sit("--cabinet broken --seed {seeds[1]}", stop.after(lines[taken..at])))
+      taken = at
     }
 
-    rest = input_for([], :dawn)
-    expect filed_case(run_command("--cabinet broken --seed {seeds[1]}", input: pending + rest))
-      == filed_case(run_command("--cabinet whole --seed {seeds[1]}", input: all + rest))
-    expect filed_case(sit("--cabinet broken --seed {seeds[2]}", spreading))
-      == filed_case(sit("--cabinet whole --seed {seeds[2]}", spreading))
+    expect filed_case(sit("--cabinet broken --seed {seeds[1]}", Ending.dawn.after(lines[taken..])))
+      == filed_case(sit("--cabinet whole --seed {seeds[1]}", Ending.dawn.after(lines)))
+    expect filed_case(sit("--cabinet broken --seed {seeds[2]}", whole_night))
+      == filed_case(sit("--cabinet whole --seed {seeds[2]}", whole_night))
   })
 }
 
 test "Ctrl-C loses only the present sitting" with scenarios {
   with_tool(() => {
-    adjourned = filed_case(sit("--cabinet c --seed 14", "1 4"))
+    adjourned = filed_case(sit("--cabinet c --seed 14", "1, 4"))
     before = all_files()
-    run = start_command("--cabinet c")
-    run.type_text("3\n")
-    expect becomes_true(1s, () => run.stdout().contains("=== 1 a.m."))
-    run.signal(:int)
-    expect run.wait_for_exit(1s) is not none and all_files() == before
-    expect filed_case(sit("--cabinet c", "")) == adjourned
+    _ = sit_after("--cabinet c", "", waiting => {
+      waiting.type_text("3\n")
+      expect becomes_true(1s, () => waiting.stdout().contains("=== 1 a.m."))
+      waiting.signal(:int)
+    })
+
+    expect all_files() == before and filed_case(sit("--cabinet c")) == adjourned
   })
 }
 
 test "he ignores a shopping list, and refuses a night that's been emptied" with scenarios {
   with_tool(() => {
     for folder in ["c", "tidy"] {
-      for seed in [14, 15] { _ = sit("--cabinet {folder} --seed {seed}", spreading) }
+      for seed in [14, 15] { _ = sit("--cabinet {folder} --seed {seed}", whole_night) }
     }
 
     write_file("c/shopping.txt", "eggs\nclamp oil\n")
-    expect filed_case(sit("--cabinet c --seed 16", spreading))
-      == filed_case(sit("--cabinet tidy --seed 16", spreading))
+    expect filed_case(sit("--cabinet c --seed 16", whole_night))
+      == filed_case(sit("--cabinet tidy --seed 16", whole_night))
 
     for name in all_files().keys().filter(name => name.contains("c/night-001")) {
       write_file(name, "")
@@ -447,17 +376,17 @@ test "a cabinet that's an ordinary file is refused" with scenarios {
 
 test "of two sittings at once, the later is printed, and the night counts once" with scenarios {
   with_tool(() => {
-    slow = start_command("--cabinet c --seed 7 --keep copy.txt")
-    expect becomes_true(1s, () => slow.stdout().contains("How does the aurora answer?"))
-    _ = filed_case(sit("--cabinet c --seed 14", spreading))
-    before = all_files()
+    var before = all_files()
+    late = sit_after("--cabinet c --seed 7 --keep copy.txt", whole_night, _ => {
+      _ = filed_case(sit("--cabinet c --seed 14", whole_night))
+      before = all_files()
+    })
 
-    slow.type_text(input_for([], :dawn))
-    expect slow.wait_for_exit(1s) == 1 and has_all_of(before)
-    kept = tear(run_command("--seed 7", input: input_for([], :dawn)).stdout).1
-    expect tear(slow.stdout()).1 == kept and read_file("copy.txt") == kept
+    expect has_all_of(before)
+    kept = printed_case(7, whole_night)
+    expect unfiled_case(late) == kept and read_file("copy.txt") == kept
 
-    next = filed_case(sit("--cabinet c --seed 14", "1 4"))
+    next = filed_case(sit("--cabinet c --seed 14", "1, 4"))
     expect next.contains("\nNight 2 of") and rows_of(next).last() == ("Owing in all", "£534")
   })
 }
@@ -467,33 +396,30 @@ test "a case that can't be filed is printed once, and counts if its record was s
   with_tool(() => {
     (denied, next_night) = each(("record", 1), ("txt", 2))
     main_host().edit_disk(disk => disk.denied = ["c/night-001-sitting-1.{denied}"])
-    run = sit("--cabinet c --seed 14 --keep nowhere/copy.txt", spreading)
+    run = sit("--cabinet c --seed 14 --keep nowhere/copy.txt", whole_night)
     expect run.exit_code == 1 and run.stderr.contains("sitting-1.{denied}")
     expect run.stderr.contains("nowhere/copy.txt")
-    expect tear(run.stdout).1 == tear(sit("--seed 14", spreading).stdout).1
+    expect tear(run.stdout).1 == printed_case(14, whole_night)
 
     main_host().edit_disk(disk => disk.denied = [])
-    expect sit("--cabinet c", "").stdout.contains("filed in c/night-00{next_night}-sitting-1.txt")
+    expect sit("--cabinet c").stdout.contains("filed in c/night-00{next_night}-sitting-1.txt")
   })
 }
 
 test "a sitting is filed even if its copy can't be kept" with scenarios {
   with_tool(() => {
-    run = sit("--cabinet c --seed 14 --keep nowhere/copy.txt", spreading)
+    run = sit("--cabinet c --seed 14 --keep nowhere/copy.txt", whole_night)
     expect run.exit_code == 1 and read_file("c/night-001-sitting-1.txt") == tear(run.stdout).1
   })
 }
 
 test "a sitting is filed, and its copy kept, even if the output is lost" with scenarios {
   with_tool(() => {
-    run = start_command("--cabinet c --seed 7 --keep copy.txt", has_piped_output: true)
-    expect becomes_true(1s, () => run.stdout().contains("How does the aurora answer?"))
-    run.close_output()
-    run.type_text("1\n")
-    expect run.wait_for_exit(1s) == 1
+    run = sit_after("--cabinet c --seed 7 --keep copy.txt", "1", waiting => waiting.close_output())
+    expect run.exit_code == 1
 
-    kept = tear(sit("--seed 7", "1").stdout).1
-    expect read_file("copy.txt") == kept and filed_case(sit("--cabinet c", "")) == kept
+    kept = printed_case(7, "1")
+    expect read_file("copy.txt") == kept and filed_case(sit("--cabinet c")) == kept
   })
 }
 
@@ -505,36 +431,16 @@ const old_cabinet: [(Str, Str)] = embed "../test/old_cabinet/"
 test "an old cabinet opens, and goes on word for word as it would have" with scenarios {
   with_tool(() => {
     for (name, contents) in old_cabinet { write_file("c/{name}", contents) }
-    expect crc.crc32(0, filed_case(sit("--cabinet c", "1 1 1 1 1 1"))) == 1_189_429_022
+    expect crc.crc32(0, filed_case(sit("--cabinet c", "1, 1, 1, 1, 1, 1"))) == 1_189_429_022
   })
 }
 
-// Commas separate the lines that are typed.
-fn type_lines(options: Str, lines: Str) -> CommandResult {
-  run_command(options, input: lines.replace(", ", "\n") + "\n")
-}
-
-fn case_14(lines: Str) -> Text { tear(type_lines("--seed 14", lines).stdout).1 }
-
-// Returns the verse of each part of a case that has this title, in lower case.
-fn verse_under(kept: Str, title: Str) -> List<Text> {
-  kept.cut_text("\n=== Evidence").0
-    .split_text("\n=== ")[1..]
-    .flat_map(notice => read_notice(notice).parts)
-    .filter(part => part.title.starts_with(title))
-    .map(part => part.paragraphs.flat_map(lines => lines).join(" ").lower_ascii())
-}
-
-fn evidence_in(kept: Str) -> List<Text> {
-  back_page = kept.cut_text("=== Evidence").1 else panic("there's no back page")
-  back_page.cut_text("\n\n").0.lines()[1..].map(line => "{line}")
-}
-
-const after_plates = "4, 4, 4, 4, 4, 4, 2"
+// Returns the whole night, with another line in place of its first.
+fn opening_with(line: Str) -> Text { line + whole_night.trim_prefix("1") }
 
 test "the excuse that I choose is taken down, and the one that I pass over isn't" with scenarios {
   with_tool(() => {
-    kept = case_14("appeal plates, {after_plates}")
+    kept = printed_case(14, opening_with("appeal plates"))
     eleven = kept.split_text("\n=== ")[2]
     expect eleven.contains(`Your answer:  Appeal: "I have Norwegian diplomatic plates."`)
     expect rows_of(eleven)[0] == ("Cited: posing as a Nordic state", "£20")
@@ -548,20 +454,20 @@ test "the excuse that I choose is taken down, and the one that I pass over isn't
     expect not kept.contains("God") and rows_of(kept).last() == ("Total", "£357")
 
     for line in ["1 plates", "  APPEAL   Plates."] {
-      expect case_14("{line}, {after_plates}") == kept
+      expect printed_case(14, opening_with(line)) == kept
     }
   })
 }
 
 test "naming the excuse that's on offer is the same as taking it" with scenarios {
   with_tool(() => {
-    expect case_14("appeal god, {after_plates}") == case_14("1, {after_plates}")
+    expect printed_case(14, opening_with("appeal god")) == printed_case(14, whole_night)
   })
 }
 
 test "chosen excuses mix with offered ones" with scenarios {
   with_tool(() => {
-    kept = case_14("appeal wind, 1, appeal particles, 4, 4, 4, 4, 2")
+    kept = printed_case(14, "appeal wind, 1, appeal particles, 4, 4, 4, 4, 2")
     expect evidence_in(kept) == [
       `11 p.m.   "I was blown here by the solar wind."`,
       `Midnight  "I am waiting for a friend. He is a comet."`,
@@ -576,7 +482,7 @@ test "chosen excuses mix with offered ones" with scenarios {
 test "the menu may come round to an excuse that I've named, and I can give it again"
     with scenarios {
   with_tool(() => {
-    kept = case_14("appeal comet, 1, 4, 4, 4, 4, 4, 2")
+    kept = printed_case(14, "appeal comet, 1, 4, 4, 4, 4, 4, 2")
     expect evidence_in(kept) == [
       `11 p.m.   "I am waiting for a friend. He is a comet."`,
       `Midnight  "I am waiting for a friend. He is a comet."`,
@@ -587,17 +493,17 @@ test "the menu may come round to an excuse that I've named, and I can give it ag
 
 test "an excuse that he doesn't know gets a hint, and doesn't use up the hour" with scenarios {
   with_tool(() => {
-    run = type_lines("--seed 14", "appeal tartan, appeal red, appeal wind plates, quit")
+    run = sit("--seed 14", "appeal tartan, appeal red, appeal wind plates, quit")
     (played, kept) = tear(run.stdout)
     words = "dropping wind ground lines sister broken comet sign change god particles plates"
     expect played.count("\n{words}\n") == 3
-    expect kept == case_14("quit") and evidence_in(kept) == ["No excuse was offered."]
+    expect kept == printed_case(14, "quit") and evidence_in(kept) == ["No excuse was offered."]
   })
 }
 
 test "change is a color by itself, and an excuse after appeal" with scenarios {
   with_tool(() => {
-    kept = case_14("change, appeal change, quit")
+    kept = printed_case(14, "change, appeal change, quit")
     [_, _, eleven, midnight, ..] = kept.split_text("\n=== ") else panic("it's midnight")
     expect eleven.contains("Your answer:  Change color to")
     expect midnight.contains(`Your answer:  Appeal: "I had only gone to get some change."`)
@@ -608,11 +514,11 @@ test "change is a color by itself, and an excuse after appeal" with scenarios {
 
 test "the cabinet keeps the excuse that I chose, and not the one on offer" with scenarios {
   with_tool(() => {
-    _ = filed_case(type_lines("--cabinet c --seed 14", "appeal plates, quit"))
-    expect filed_case(type_lines("--cabinet c --seed 14", after_plates))
-      == case_14("appeal plates, {after_plates}")
+    _ = filed_case(sit("--cabinet c --seed 14", "appeal plates, quit"))
+    expect filed_case(sit("--cabinet c --seed 14", whole_night.trim_prefix("1, ")))
+      == printed_case(14, opening_with("appeal plates"))
 
-    second = filed_case(type_lines("--cabinet c --seed 15", "appeal plates, appeal god, quit"))
+    second = filed_case(sit("--cabinet c --seed 15", "appeal plates, appeal god, quit"))
     [plates, god] = verse_under(second, "IN REPLY") else panic("he replies twice")
     expect plates.contains("heard") and plates.contains("plates") and not god.contains("heard")
     expect evidence_in(second) == [
@@ -622,22 +528,10 @@ test "the cabinet keeps the excuse that I chose, and not the one on offer" with 
   })
 }
 
-const whole_night = "1 4 4 4 4 4 4 2"
-
-// Returns the fines that the cabinet's next sitting lists for earlier nights.
-fn next_arrears(folder: Str) -> List<Text> {
-  rows = rows_of(filed_case(sit("--cabinet {folder}", "quit")))
-  rows.filter(row => row.0.starts_with("Night")).map(row => copy row.1)
-}
-
-fn remove_file(path: Str) {
-  main_host().edit_disk(disk => { _ = disk.files.swap_remove(path) })
-}
-
 // Leaves a first night of two sittings in cabinet d.
 fn sit_as_stranger() {
   _ = filed_case(sit("--seed 15 --cabinet d", "quit"))
-  _ = filed_case(sit("--cabinet d", "red 4 4 4 4 4 4 2"))
+  _ = filed_case(sit("--cabinet d", "red, 4, 4, 4, 4, 4, 4, 2"))
 }
 
 test "a night with a second ending is refused, until the copy is taken out" with scenarios {
@@ -675,42 +569,12 @@ test "an adjournment is no ending, so its record may be emptied or removed" with
   })
 }
 
-// Starts a sitting, and gives it its answers only once something else has happened.
-fn sit_after(options: Str, answers: Str, meanwhile: fn()) -> CommandResult {
-  waiting = start_command(options)
-  expect becomes_true(1s, () => waiting.stdout().contains("How does the aurora answer?"))
-  meanwhile()
-  for word in answers.words() { waiting.type_text("{word}\n") }
-  exit_code = waiting.wait_for_exit(1s) else panic("he's still waiting")
-  CommandResult { exit_code, stdout: waiting.stdout(), stderr: waiting.stderr() }
-}
-
-// Returns the case that he printed because the cabinet had changed.
-fn unfiled_case(run: CommandResult) -> Text {
-  expect run.exit_code == 1 and run.stderr.contains("the cabinet has changed")
-  expect not run.stdout.contains("The whole case is filed")
-  tear(run.stdout).1
-}
-
-fn names_in(folder: Str) -> List<Text> {
-  all_files().keys().filter_map(path => copy path.strip_prefix("{folder}/")).sorted()
-}
-
-fn move_folder(from: Str, to: Str) {
-  for name in names_in(from) {
-    write_file("{to}/{name}", read_file("{from}/{name}") else panic("it was listed"))
-    remove_file("{from}/{name}")
-  }
-
-  main_host().edit_disk(disk => { _ = disk.folders.swap_remove(from) })
-}
-
 test "a sitting isn't filed in a night that others have finished" with scenarios {
   with_tool(() => {
-    late = sit_after("--seed 1 --cabinet c", whole_night, () => {
+    late = sit_after("--seed 1 --cabinet c", whole_night, _ => {
       _ = filed_case(sit("--seed 2 --cabinet c", "quit"))
       _ = filed_case(sit("--cabinet c", whole_night))
-      for kind in ["record", "txt"] { remove_file("c/night-001-sitting-1.{kind}") }
+      remove_sitting("c/night-001-sitting-1")
     })
 
     expect rows_of(unfiled_case(late)).last() == ("Total", "£432")
@@ -722,7 +586,7 @@ test "a sitting isn't filed in a night that others have finished" with scenarios
 test "a sitting isn't filed in a cabinet that has replaced its own" with scenarios {
   with_tool(() => {
     _ = filed_case(sit("--seed 14 --cabinet c", whole_night))
-    late = sit_after("--seed 15 --cabinet c --keep mine.txt", "quit", () => {
+    late = sit_after("--seed 15 --cabinet c --keep mine.txt", "quit", _ => {
       move_folder("c", "c.old")
       _ = filed_case(sit("--seed 16 --cabinet c", whole_night))
     })
@@ -739,7 +603,7 @@ test "a sitting isn't filed in a cabinet that has replaced its own" with scenari
 test "a sitting is filed in a cabinet that has only been tidied" with scenarios {
   with_tool(() => {
     _ = filed_case(sit("--seed 14 --cabinet c", whole_night))
-    second = filed_case(sit_after("--seed 15 --cabinet c", whole_night, () => {
+    second = filed_case(sit_after("--seed 15 --cabinet c", whole_night, _ => {
       remove_file("c/night-001-sitting-1.txt")
       write_file("c/shopping.txt", "eggs\n")
     }))
@@ -811,20 +675,20 @@ test "whatever an option names, just his own names are refused, and my cabinet s
 test "a space before the final full stop doesn't matter, and a stop alone gets a hint"
     with scenarios {
   with_tool(() => {
-    stopped = type_lines("--seed 14", "appeal ., 1 ., 4 ., red ., quit .")
-    expect stopped == type_lines("--seed 14", "appeal, 1, 4, red, quit")
+    stopped = sit("--seed 14", "appeal ., 1 ., 4 ., red ., quit .")
+    expect stopped == sit("--seed 14", "appeal, 1, 4, red, quit")
 
     // The first is the help at ten o'clock.
-    (played, kept) = tear(type_lines("--seed 14", "., 4, quit").stdout)
-    expect played.count("\nType 1 to 4") == 2 and kept == case_14("4, quit")
+    (played, kept) = tear(sit("--seed 14", "., 4, quit").stdout)
+    expect played.count("\nType 1 to 4") == 2 and kept == printed_case(14, "4, quit")
   })
 }
 
 test "q is short for quit, and sorry for an apology" with scenarios {
   with_tool(() => {
     (short, long, total) = each(("1, q, 4", "1, quit", "£107"), ("sorry", "2", "£65"))
-    run = type_lines("--seed 14", short)
-    expect run == type_lines("--seed 14", long)
+    run = sit("--seed 14", short)
+    expect run == sit("--seed 14", long)
     kept = tear(run.stdout).1
     expect kept.contains("Adjourned.") and rows_of(kept).last() == ("Total", total)
   })
@@ -832,16 +696,16 @@ test "q is short for quit, and sorry for an apology" with scenarios {
 
 test "a near miss gets a hint, and doesn't use up the hour" with scenarios {
   with_tool(() => {
-    (played, kept) = tear(type_lines("--seed 14", each("4..", "4 . .", "to red")).stdout)
+    (played, kept) = tear(sit("--seed 14", each("4..", "4 . .", "to red")).stdout)
 
     // The first is the help at ten o'clock.
-    expect played.count("\nType 1 to 4") == 2 and kept == case_14("quit")
+    expect played.count("\nType 1 to 4") == 2 and kept == printed_case(14, "quit")
   })
 }
 
 test "a color can be asked for in a phrase" with scenarios {
   with_tool(() => {
-    kept = case_14("change colour to blue, 3 to violet")
+    kept = printed_case(14, "change colour to blue, 3 to violet")
     expect kept.lines().filter_map(line => line.strip_prefix("Your answer:  "))
       == ["Change color to blue.", "Change color to mauve."]
   })
@@ -870,10 +734,6 @@ test "a case that's filed and saved is the same in both places, and he names eac
   })
 }
 
-fn remove_sitting(path: Str) {
-  for kind in ["record", "txt"] { remove_file("{path}.{kind}") }
-}
-
 test "he refuses a cabinet that has lost a night" with scenarios {
   with_tool(() => {
     for seed in [14, 15, 16] {
@@ -881,7 +741,7 @@ test "he refuses a cabinet that has lost a night" with scenarios {
     }
 
     remove_sitting("c/night-002-sitting-1")
-    expect sit("--cabinet c", "")
+    expect sit("--cabinet c")
       == CommandResult { exit_code: 1, stderr: "aurora: night 2 is missing from the cabinet\n" }
   })
 }
@@ -892,7 +752,7 @@ test "he refuses a cabinet that has lost the end of a night" with scenarios {
     _ = filed_case(sit("--cabinet c", whole_night))
     _ = filed_case(sit("--seed 15 --cabinet c", whole_night))
     remove_sitting("c/night-001-sitting-2")
-    expect sit("--cabinet c", "") == CommandResult {
+    expect sit("--cabinet c") == CommandResult {
       exit_code: 1,
       stderr: "aurora: the end of night 1 is missing from the cabinet\n",
     }
@@ -919,7 +779,7 @@ test "if the latest sitting's files are both gone, he goes on from the one befor
 test "a case that can be neither filed nor saved is printed once, and he reports both"
     with scenarios {
   with_tool(() => {
-    late = sit_after("--seed 14 --cabinet c --keep nodir/case.txt", whole_night, () => {
+    late = sit_after("--seed 14 --cabinet c --keep nodir/case.txt", whole_night, _ => {
       _ = filed_case(sit("--seed 99 --cabinet c", "quit"))
     })
 
@@ -929,7 +789,7 @@ test "a case that can be neither filed nor saved is printed once, and he reports
     expect first.contains("nodir/case.txt") and second.contains("the cabinet has changed")
 
     expect names_in("c") == ["night-001-sitting-1.record", "night-001-sitting-1.txt"]
-    expect read_file("c/night-001-sitting-1.txt") == tear(sit("--seed 99", "quit").stdout).1
+    expect read_file("c/night-001-sitting-1.txt") == printed_case(99, "quit")
     expect_refused("--seed 14 --cabinet c", 2, "case no. 99 is adjourned")
   })
 }
