@@ -1,5 +1,6 @@
 import system { FakeDisk }
 import tasks
+import ./helpers { Reply, night_after }
 import ./memory { EarlierNight }
 
 with Fs, Disk, FileInfo, FileControl = FakeDisk.new()
@@ -7,8 +8,7 @@ with Fs, Disk, FileInfo, FileControl = FakeDisk.new()
 // Files a sitting in which the night has got as far as `hours`.
 fn sit(seed: Int, hours: Int, take folder: Path = "c") -> Night {
   opened = open(folder)
-  var shift = Night(seed, opened.past)
-  for _ in 0..hours { _ = shift.answer(shift.case.offer(:spread)) }
+  shift = night_after(seed, List.filled(hours, Reply.spread), opened.past)
   _ = opened.file(shift)
   shift
 }
@@ -172,8 +172,7 @@ test "a power cut or a failing disk files all of a night or none, and never spoi
   first = sit(14, 8).remembered() else panic("it's dawn")
   earlier = copy Fs.files
   opened = open("c")
-  var shift = Night(15, opened.past)
-  for _ in 0..8 { _ = shift.answer(shift.case.offer(:appeal)) }
+  shift = night_after(15, [Reply.appeal; 8], opened.past)
   second = shift.remembered() else panic("it's dawn")
 
   changes = each(0..14)
@@ -249,8 +248,7 @@ test "whatever happens meanwhile, a sitting is filed and counts, or else adds no
   earlier_hours: List<Int> = each([], [0], [8], [0, 0], [0, 8], [0, 8, 0])
   for hours in earlier_hours { _ = sit(14, hours) }
   (opened, needed) = (open("c"), needed_records())
-  var shift = Night(7, opened.past)
-  while reaches_dawn and not shift.case.is_closed() { _ = shift.answer(shift.case.offer(:appeal)) }
+  shift = night_after(7, List.filled(if reaches_dawn { 8 } else { 0 }, Reply.appeal), opened.past)
 
   for event in meanwhile { apply(event) }
   if not is_usable() or needed_records() != needed {

@@ -1,7 +1,8 @@
 // Tests that an excuse can be chosen by its word.
 import server/scenarios
+import ./helpers { whole_night }
 import ./main { with_tool }
-import ./player { evidence_in, filed_case, printed_case, sit, tear, verse_under, whole_night }
+import ./player { evidence_in, filed_case, printed_case, sit, tear, verse_under }
 import ./reader { rows_of }
 
 // Returns the whole night, with another line in place of its first.

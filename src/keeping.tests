@@ -1,10 +1,10 @@
 // Tests that the case is printed, saved or filed, and what happens when that fails.
 import server/scenarios { main_host, read_file, write_file }
-import ./aurora { Move }
+import ./helpers { night_after, whole_night }
 import ./main { with_tool }
 import ./player {
   Ending, Session, expect_refused, filed_case, names_in, printed_case, sit, sit_after, tear,
-  unfiled_case, whole_night, without_prompts, words_for,
+  unfiled_case, without_prompts, words_for,
 }
 import ./reader { rows_of }
 
@@ -179,8 +179,7 @@ KeepOption is cli.Cli { keep as "--keep FILE" }
 // Stands in for main, with a night that's already two hours old.
 fn keep_two_hours() -> u8 {
   option = cli.read<KeepOption>("aurora") catch e { return cli.report(e) }
-  var shift = Night(7)
-  for move in [Move.appeal, :spread] { _ = shift.answer(shift.case.offer(move)) }
+  shift = night_after(7, [:appeal, :spread])
   keep_case(shift, Destinations { cabinet: none, keep: option.keep }) catch _ { return 1 }
   0
 }

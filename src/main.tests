@@ -3,7 +3,8 @@
 // and refusals.tests, and the helpers that they share are in player.tests.
 import system { FakeStdin, FakeStdout }
 import server/scenarios { read_file, run_command, start_command }
-import ./player { filed_case, printed_case, sit, sit_after, tear, whole_night }
+import ./helpers { Reply, night_after, whole_night }
+import ./player { filed_case, printed_case, sit, sit_after, tear }
 import ./reader { rows_of }
 
 pub fn with_tool(scene: fn()) { scenarios.run(main, autostart: false, scene) }
@@ -134,8 +135,7 @@ test "whichever read or write fails, the case is saved as far as it got" with sc
   writes = each(0..18)
 
   // After the announcement, he writes a question and a notice for each answer.
-  var expected = Night(7)
-  for _ in 0..min(typed, writes / 2) { _ = expected.answer(expected.case.offer(:appeal)) }
+  expected = night_after(7, List.filled(min(typed, writes / 2), Reply.appeal))
 
   scenarios.run(
     () => main_on(

@@ -1,47 +1,29 @@
 // These tests play several nights running, each with the memory of those before it.
 import ./aurora { Color, Excuse }
 import ./book { Pattern }
-import ./helpers { Reply, answer_for }
+import ./helpers { Reply, answer_for, memory_of, night_after, night_typed, whole_night }
 import ./lexicon
 import ./menu
 import ./night { Night }
-import ./reader { couplets, heard_colors, heard_sum, read_notice, rows_of }
+import ./reader { couplets, heard_colors, heard_sum, read_notice, rows_of, verse_lines }
 
 data Visit { seed: Int, replies: [Reply; 8] }
 type Visits = List<Visit> where 2 <= it.size <= 8
 
-// Returns the night that follows the earlier ones.
-fn next_night(earlier: [Night], seed: Int) -> Night {
-  nights = earlier.map(shift => shift.remembered() else panic("it didn't reach dawn"))
-  Night(seed, Memory { nights })
-}
-
-fn played(visits: [Visit]) -> List<Night> {
+fn nights_running(visits: [Visit]) -> List<Night> {
   var nights = List<Night>()
   for visit in visits {
-    var shift = next_night(nights, visit.seed)
-    for reply in visit.replies { _ = shift.answer(answer_for(shift.case, reply)) }
-    nights.push(shift)
+    nights.push(night_after(visit.seed, visit.replies, memory_of(nights)))
   }
 
   nights
 }
 
-// Plays each night from its seed and the words that a player types.
-fn typed(visits: [(Int, Str)]) -> List<Night> {
-  var nights = List<Night>()
-  for (seed, answers) in visits {
-    var shift = next_night(nights, seed)
-    for word in answers.words() {
-      :answer(answer) = menu.interpret(shift.case, word) else panic("he doesn't take {word}")
-      _ = shift.answer(answer)
-    }
+// Returns a visit with the same reply at every hour.
+fn all_night(seed: Int, reply: Reply) -> Visit { Visit { seed, replies: [reply; 8] } }
 
-    nights.push(shift)
-  }
-
-  nights
-}
+// Returns his memory of a first night, which is case no. 14.
+fn remembering(lines: Str) -> Memory { memory_of([night_typed(14, lines)]) }
 
 fn between(text: Str, start: Str, end: Str) -> Text {
   (text.cut_text(start).1 else panic("there's no {start}")).cut_text(end).0
@@ -55,10 +37,8 @@ fn printed_grounds(shift: Night) -> Text {
   between(shift.case_file(), "\nThe aurora may stay, ", ".\n")
 }
 
-const spreading = "4 4 4 4 4 4 1 2"
-
 test "a later night has its number, and the first night's cast" {
-  second = typed([(14, spreading), (15, spreading)])[1].case_file()
+  second = night_typed(15, whole_night, remembering(whole_night)).case_file()
   expect second.starts_with("""
     NOTICE TO THE AURORA
     Nether Sludding Depot v. the Northern Lights
@@ -69,12 +49,12 @@ test "a later night has its number, and the first night's cast" {
     """)
   expect second.contains("STATEMENT OF JANICE") and second.contains("Signed, R. Thrupp")
 
-  alone = typed([(15, spreading)])[0].case_file()
+  alone = night_typed(15, whole_night).case_file()
   expect alone.contains("STATEMENT OF MAGDA") and alone.contains("Signed, G. Mistry")
 }
 
 test "the back page owes the totals that each night printed" (visits: Visits) {
-  nights = played(visits)
+  nights = nights_running(visits)
   expect not nights[0].case_file().contains("Owing in all")
 
   var rows = List<(Text, Text)>(), owing = 0
@@ -90,7 +70,7 @@ test "the back page owes the totals that each night printed" (visits: Visits) {
 }
 
 test "an adjourned night owes its fine so far, and isn't remembered" {
-  second = typed([(14, spreading), (14, "1 4")])[1]
+  second = night_typed(14, "1, 4", remembering(whole_night))
   expect printed_total(second) == 177
   expect rows_of(second.case_file()).last() == ("Owing in all", "£534")
   expect second.remembered() is none
@@ -106,24 +86,24 @@ fn is_rotation<T: Equal + Copy>(used: [T], choices: [T]) -> Bool {
 }
 
 test "subplots, second offenses and clamping attempts each take their turn" (seeds: [Int; 13]) {
-  plots = played(seeds.map(seed => Visit { seed, replies: [Reply.spread; 8] }))
-    .map(shift => copy shift.case.plot)
+  plots =
+    nights_running(seeds.map(seed => all_night(seed, :spread))).map(shift => copy shift.case.plot)
   expect is_rotation(plots.map(plot => plot.subplot), Subplot.all)
   expect is_rotation(plots.map(plot => plot.defect), Defect.all)
   expect is_rotation(plots.map(plot => plot.attempt), Attempt.all)
 }
 
 test "the seed settles a tie, among all that the first night didn't use" {
-  first = typed([(14, spreading)])
-  plots = List.filled_by(60, seed => next_night(first, seed).case.plot)
+  past = remembering(whole_night)
+  plots = List.filled_by(60, seed => Night(seed, past).case.plot)
   expect Set.of(plots.map(plot => plot.subplot)) == Set.of(Subplot.all.filter(it => it != :machine))
   expect Set.of(plots.map(plot => plot.defect)) == Set.of(Defect.all.filter(it => it != :lines))
   expect Set.of(plots.map(plot => plot.attempt)) == Set.of(Attempt.all.filter(it => it != :foot))
 }
 
 test "the seed gives the prices, answers and running order that it would alone" (visits: Visits) {
-  for at, shift in played(visits) {
-    alone = played(visits[at..=at])[0].case
+  for at, shift in nights_running(visits) {
+    alone = nights_running(visits[at..=at])[0].case
     expect shift.case.plot.papers == alone.plot.papers
     expect shift.case.turns.map(turn => turn.answer) == alone.turns.map(turn => turn.answer)
     expect shift.case.ledger.citations.map(citation => citation.price)
@@ -131,30 +111,22 @@ test "the seed gives the prices, answers and running order that it would alone" 
   }
 }
 
-const appealing = "1 1 1 1 1 1 1 1"
-
 test "he alternates a habit's regulations, whatever other nights come between" (seeds: [Int; 4]) {
-  nights = typed([
-    (14, appealing),
-    (seeds[0], appealing),
-    (seeds[1], appealing),
-    (seeds[2], spreading),
-    (seeds[3], appealing),
+  nights = nights_running([
+    all_night(14, :appeal),
+    all_night(seeds[0], :appeal),
+    all_night(seeds[1], :appeal),
+    all_night(seeds[2], :spread),
+    all_night(seeds[3], :appeal),
   ])
   expect [0, 1, 2, 4].map(at => printed_grounds(nights[at]))
     == ["until its appeal is heard", "as evidence", "until its appeal is heard", "as evidence"]
 }
 
 test "the regulation for a habit that's new to him is the seed's" (seed: Int) {
-  expect printed_grounds(typed([(14, appealing), (seed, spreading)])[1])
-    == printed_grounds(typed([(seed, spreading)])[0])
-}
-
-fn verse_lines(notices: [Text]) -> List<Text> {
-  notices
-    .flat_map(text => read_notice(text).parts)
-    .flat_map(part => part.paragraphs)
-    .flat_map(lines => lines)
+  past = remembering("1, 1, 1, 1, 1, 1, 1, 1")
+  expect printed_grounds(night_typed(seed, whole_night, past))
+    == printed_grounds(night_typed(seed, whole_night))
 }
 
 // Says whether a line is this wording, with anything at all in its blanks.
@@ -184,7 +156,7 @@ fn patterns_of(passage: Str) -> List<Pattern> {
 }
 
 test "no stanza is used twice more than another that he could have picked" (visits: Visits) {
-  nights = played(visits)
+  nights = nights_running(visits)
   passages = """
     cite.plain cite.stirred cite.rapt strike overlook apology.refused remark.plain remark.stirred
     remark.rapt warning.open warning.precedent warning.close clamping.open witness.open
@@ -207,14 +179,15 @@ test "no stanza is used twice more than another that he could have picked" (visi
 test "of the patterns that passages share, he takes a new one while there is one" (
   seeds: [Int; 2],
 ) {
-  nights = typed([(seeds[0], "1 1 1 1 1 4 4 4"), (seeds[1], "4 4 4 4 1 1 1 1")])
-  first = patterns_read(nights[0], "evidence.appeal")
-  expect first.size >= 3
-  expect patterns_read(nights[1], "evidence.appeal").filter(line => first.has(line)) == []
+  first = night_typed(seeds[0], "1, 1, 1, 1, 1, 4, 4, 4")
+  second = night_typed(seeds[1], "4, 4, 4, 4, 1, 1, 1, 1", memory_of([first]))
+  used = patterns_read(first, "evidence.appeal")
+  expect used.size >= 3
+  expect patterns_read(second, "evidence.appeal").filter(line => used.has(line)) == []
 }
 
 test "a pattern's alternative couplets take their turn too" (seeds: [Int; 4]) {
-  announcements = played(seeds.map(seed => Visit { seed, replies: [Reply.spread; 8] })).map(
+  announcements = nights_running(seeds.map(seed => all_night(seed, :spread))).map(
     shift => copy read_notice(shift.served[0]).parts[0].paragraphs.last() else panic("no verse")
   )
   for from_end in [8, 2] {
@@ -224,14 +197,15 @@ test "a pattern's alternative couplets take their turn too" (seeds: [Int; 4]) {
 }
 
 test "the fine doesn't end on last night's joke, if it has a fresh couplet" {
-  nights = typed([(250, "1 4 4 4 4 4 4 2"), (251, "1 4 4 4 4 4 4 2")])
+  first = night_typed(250, whole_night)
+  second = night_typed(251, whole_night, memory_of([first]))
   joke = "It is the finest fine I've ever seen."
-  expect nights.map(shift => (printed_total(shift), shift.case_file().contains(joke)))
+  expect [first, second].map(shift => (printed_total(shift), shift.case_file().contains(joke)))
     == [(419, true), (413, false)]
 }
 
 test "no night repeats a line, however many have gone before" (visits: Visits) {
-  for shift in played(visits) {
+  for shift in nights_running(visits) {
     lines = verse_lines(shift.served)
     expect Set.of(lines).size == lines.size
     expect shift.case_file().lines().all(line => line.char_count() <= 80)
@@ -245,17 +219,17 @@ fn recollection(shift: Night) -> List<Text> {
 
 test "he recalls the fine, the color and the regulation, and why that has lapsed" {
   (answers, fine, color) = each(
-    (spreading, "three hundred pounds, and fifty-seven more", "green"),
-    ("red 1 2 4 1 2 4 4", "two hundred pounds, and seven more", "red"),
+    (whole_night, "three hundred pounds, and fifty-seven more", "green"),
+    ("red, 1, 2, 4, 1, 2, 4, 4", "two hundred pounds, and seven more", "red"),
   )
-  recalled = recollection(typed([(14, answers), (each(0..20), "")])[1])
+  recalled = recollection(Night(each(0..20), remembering(answers)))
   expect recalled[1].contains(fine) and recalled[2].contains(" {color}")
   expect recalled[3].contains("the car park, so i found, was parked in you")
   expect recalled[4].starts_with("but ") and recalled[5].contains("lapsed")
 }
 
 test "he says who listed the lost property" {
-  recalled = recollection(typed([(14, "2 2 2 2 2 2 2 2"), (15, "")])[1])
+  recalled = recollection(Night(15, remembering("2, 2, 2, 2, 2, 2, 2, 2")))
   expect recalled[3].contains("unclaimed, and handed in, and i'd listed you with gloves")
 }
 
@@ -273,7 +247,7 @@ table telltale(grounds: Str) -> Str {
 }
 
 test "what he recalls is what the previous night printed" (visits: Visits) {
-  nights = played(visits)
+  nights = nights_running(visits)
   for at in 1..nights.size {
     (previous, recalled) = (nights[at - 1], recollection(nights[at]))
     verse = recalled.join(" ")
@@ -292,7 +266,7 @@ test "what he recalls is what the previous night printed" (visits: Visits) {
 }
 
 test "each night opens as ever: green, plain, and owing for two offenses" (visits: Visits) {
-  for shift in played(visits) {
+  for shift in nights_running(visits) {
     expect shift.served[0].contains("""
       The sky:      green, glimmering over the car park
 
@@ -312,7 +286,7 @@ test "each night opens as ever: green, plain, and owing for two offenses" (visit
 fn expect_old_excuses(visits: [Visit]) -> List<Int> {
   var nights = List<Night>(), first_given = Map<Text, Int>(), old_counts = List<Int>()
   for visit in visits {
-    var shift = next_night(nights, visit.seed), evidence = List<Text>(), given = List<Text>()
+    var shift = Night(visit.seed, memory_of(nights)), evidence = List<Text>(), given = List<Text>()
     for reply in visit.replies {
       question = menu.question(shift.case)
       offered = between(question, "Appeal: \"", "\"")
@@ -365,10 +339,10 @@ test "just the excuses of earlier nights are marked, recognized and dated" (visi
 }
 
 test "in three nights of appeals, he has heard half of them or more" (second: Int, third: Int) {
-  visits = [14, second, third].map(seed => Visit { seed, replies: [Reply.appeal; 8] })
+  visits = [14, second, third].map(seed => all_night(seed, :appeal))
   expect expect_old_excuses(visits) is [0, 4..=8, 4..=8]
 
-  for shift in played(visits) {
+  for shift in nights_running(visits) {
     lines = verse_lines(shift.served)
     expect Set.of(lines).size == lines.size
 
@@ -385,7 +359,7 @@ test "in three nights of appeals, he has heard half of them or more" (second: In
 }
 
 test "one excuse will do for every hour of every night" (seeds: [Int; 3], excuse: Excuse) {
-  visits = seeds.map(seed => Visit { seed, replies: [Reply.chosen(excuse); 8] })
+  visits = seeds.map(seed => all_night(seed, :chosen(excuse)))
   expect expect_old_excuses(visits) == [0, 8, 8]
 }
 

@@ -1,44 +1,38 @@
 import crc
 import ./aurora { Color, Move }
-import ./helpers { Reply, all_offenses, answer_for }
+import ./helpers { Reply, all_offenses, night_after, night_typed, offered }
 import ./lexicon
-import ./menu
-import ./reader { Notice, couplets, heard_colors, heard_price, heard_sum, read_notice, rows_of }
-
-fn played(seed: Int, moves: [Move]) -> Night {
-  var shift = Night(seed)
-  for move in moves { _ = shift.answer(shift.case.offer(move)) }
-  shift
-}
-
-// Returns the lines of verse that were served, leaving out the ends that were turned over.
-fn verse_lines(shift: Night) -> List<Text> {
-  text = shift.correspondence()
-  text.lines().filter(line => line.size - line.trim_start().size is 2 | 5).map(line => "{line}")
+import ./reader {
+  Notice, couplets, heard_colors, heard_price, heard_sum, read_notice, rows_of, verse_lines,
 }
 
 test "every night has all its papers, and no line twice" (seed: Int, replies: [Reply; 8]) {
-  shift = answered(seed, replies)
+  shift = night_after(seed, replies)
   file = shift.case_file()
   for title in ["WARNING", "CLAMPING", "WITNESS", "ITEMIZED", "SUMMONS", "DETERMINATION"] {
     expect file.count("\n{title}") == 1
   }
 
-  lines = verse_lines(shift)
+  lines = verse_lines(shift.served)
   expect lines.filter(line => lines.count(other => other == line) > 1) == []
   expect file.lines().all(line => line.char_count() <= 80)
+
+  // Nor do two long lines differ only in the ends that are turned over.
+  rows = file.lines().filter(row => row.size - row.trim_start().size is 2 | 5)
+  expect rows.filter(row => rows.count(other => other == row) > 1) == []
 }
 
 test "a seed repeats its night" (seed: Int, moves: [Move; 8]) {
-  expect played(seed, moves).case_file() == played(seed, moves).case_file()
+  expect night_after(seed, offered(moves)).case_file()
+    == night_after(seed, offered(moves)).case_file()
 }
 
 test "with the same answers, two seeds share under two fifths of their lines on average" {
   moves: List<Move> = [:appeal, :spread, :color, :apologize, :appeal, :spread, :color, :apologize]
   var shared = 0, total = 0
   for seed in 0..50 {
-    ours = verse_lines(played(seed, moves))
-    theirs = verse_lines(played(seed + 1, moves))
+    ours = verse_lines(night_after(seed, offered(moves)).served)
+    theirs = verse_lines(night_after(seed + 1, offered(moves)).served)
     shared += ours.count(line => theirs.has(line))
     total += ours.size
   }
@@ -63,12 +57,6 @@ fn count_dawns(shift: Night) -> Int {
 test "every sequence of moves reaches dawn" {
   set_time_limit(300s)
   expect count_dawns(Night(14)) == 65_536
-}
-
-fn answered(seed: Int, replies: [Reply]) -> Night {
-  var shift = Night(seed)
-  for reply in replies { _ = shift.answer(answer_for(shift.case, reply)) }
-  shift
 }
 
 // Returns each offense that the verse cites or strikes off, with the price that's spoken beside it.
@@ -125,7 +113,7 @@ fn expect_itemized(notice: Notice, account: [Entry]) {
 
 // Keeps an account from the verse alone, and compares every printed figure with it.
 fn audit(seed: Int, replies: [Reply]) {
-  shift = answered(seed, replies)
+  shift = night_after(seed, replies)
   var account = List<Entry>(), is_pardon = false
   for hour, text in shift.served {
     notice = read_notice(text)
@@ -156,8 +144,8 @@ test "every figure agrees with an account kept by ear" (seed: Int, replies: [Rep
 test "choosing excuses changes no figure in the case" (seed: Int, replies: [Reply; 8]) {
   as_offered =
     replies.map(reply => if reply is :chosen(_) | :repeated { Reply.appeal } else { reply })
-  expect rows_of(answered(seed, replies).case_file()).map(row => copy row.1)
-    == rows_of(answered(seed, as_offered).case_file()).map(row => copy row.1)
+  expect rows_of(night_after(seed, replies).case_file()).map(row => copy row.1)
+    == rows_of(night_after(seed, as_offered).case_file()).map(row => copy row.1)
 }
 
 test "the figures agree however the apologies fall" {
@@ -182,50 +170,39 @@ test "he doesn't say what the case contradicts" {
     (215, [:apologize, :apologize, :named(:white), green], "persons present? Only me."),
   ]
   (seed, replies, untruth) = each(nights)
-  expect verse_lines(answered(seed, replies)).filter(line => line.contains(untruth)) == []
-}
-
-// Plays a night from the words that a player types.
-fn typed(seed: Int, answers: Str) -> Night {
-  var shift = Night(seed)
-  for word in answers.words() {
-    :answer(answer) = menu.interpret(shift.case, word) else panic("he doesn't take {word}")
-    _ = shift.answer(answer)
-  }
-
-  shift
+  expect verse_lines(night_after(seed, replies).served).filter(line => line.contains(untruth)) == []
 }
 
 test "he says the total in whole pounds" {
   (seed, answers, fine, said) = each(
-    (14, "4 4 4 4 4 4 1 2", 357, "three hundred pounds, and fifty-seven more."),
-    (275, "1 4 3 3 1 1 3 2", 312, "three hundred pounds, and twelve pounds more."),
-    (23, "3 2 2 4 4 2 2 2", 220, "two hundred pounds, and twenty more."),
-    (58, "3 4 1 4 1 2 2 1", 300, "three hundred pounds."),
-    (215, "2 2 2 2 2 1 3 2", 82, "eighty-two"),
-    (14, "red 1 2 4 1 2 4 4", 207, "two hundred pounds, and seven more."),
+    (14, "4, 4, 4, 4, 4, 4, 1, 2", 357, "three hundred pounds, and fifty-seven more."),
+    (275, "1, 4, 3, 3, 1, 1, 3, 2", 312, "three hundred pounds, and twelve pounds more."),
+    (23, "3, 2, 2, 4, 4, 2, 2, 2", 220, "two hundred pounds, and twenty more."),
+    (58, "3, 4, 1, 4, 1, 2, 2, 1", 300, "three hundred pounds."),
+    (215, "2, 2, 2, 2, 2, 1, 3, 2", 82, "eighty-two"),
+    (14, "red, 1, 2, 4, 1, 2, 4, 4", 207, "two hundred pounds, and seven more."),
   )
-  notice = read_notice(typed(seed, answers).served[6])
+  notice = read_notice(night_typed(seed, answers).served[6])
   expect notice.rows.last() == ("Fine to date", "£{fine}")
   expect itemized_fine(notice)[2][0].contains(said)
 }
 
 test "his last stanza calls for the curtain by the color that it is" {
   (seed, answers, color) = each(
-    (14, "4 4 4 4 4 4 1 2", "green"),
-    (275, "1 4 3 3 1 1 3 2", "blue"),
-    (23, "3 2 2 4 4 2 2 2", "blue"),
-    (58, "3 4 1 4 1 2 2 1", "mauve"),
-    (215, "2 2 2 2 2 1 3 2", "mauve"),
-    (14, "red 1 2 4 1 2 4 4", "red"),
-    (14, "red 1 2 4 1 2 4 purple", "mauve"),
-    (14, "red 1 2 4 1 2 4 green", "green"),
+    (14, "4, 4, 4, 4, 4, 4, 1, 2", "green"),
+    (275, "1, 4, 3, 3, 1, 1, 3, 2", "blue"),
+    (23, "3, 2, 2, 4, 4, 2, 2, 2", "blue"),
+    (58, "3, 4, 1, 4, 1, 2, 2, 1", "mauve"),
+    (215, "2, 2, 2, 2, 2, 1, 3, 2", "mauve"),
+    (14, "red, 1, 2, 4, 1, 2, 4, 4", "red"),
+    (14, "red, 1, 2, 4, 1, 2, 4, purple", "mauve"),
+    (14, "red, 1, 2, 4, 1, 2, 4, green", "green"),
   )
-  expect_called_back(typed(seed, answers), color)
+  expect_called_back(night_typed(seed, answers), color)
 }
 
 test "he never says that the aurora is a color that it isn't" (seed: Int, replies: [Reply; 8]) {
-  shift = answered(seed, replies)
+  shift = night_after(seed, replies)
   var showing = Color.green
   for hour, text in shift.served {
     var just_left: Color? = none
@@ -249,7 +226,7 @@ fn expect_called_back(shift: Night, color: Str) {
 }
 
 test "a seed sets its prices" {
-  prices = typed(14, "4 4 4 4 4 4").case.ledger.citations.map(citation => citation.price)
+  prices = night_typed(14, "4, 4, 4, 4, 4, 4").case.ledger.citations.map(citation => citation.price)
   expect prices == [65, 22, 20, 45, 25, 15, 40, 55, 19, 51]
 }
 
@@ -259,7 +236,7 @@ test "a night without a cabinet is word for word what it always was" {
   var checksum: u32 = 0
   for seed in 0..200 {
     moves = List.filled_by(8, hour => Move.all[((seed * 2_654_435_761) >> (2 * hour + 8)) % 4])
-    checksum = crc.crc32(checksum, played(seed, moves).case_file())
+    checksum = crc.crc32(checksum, night_after(seed, offered(moves)).case_file())
   }
 
   expect checksum == 2_229_114_211

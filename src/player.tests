@@ -4,14 +4,12 @@ import server/scenarios {
   write_file,
 }
 import ./aurora
-import ./helpers { Reply }
+import ./helpers { Reply, whole_night }
 import ./menu
 import ./night { Night }
 import ./reader { read_notice, rows_of }
 
 // Typing answers. Commas separate the lines that are typed.
-
-pub const whole_night = "1, 4, 4, 4, 4, 4, 4, 2"
 
 fn keystrokes(lines: Str) -> Text {
   if lines.is_empty() { "" } else { lines.replace(", ", "\n") + "\n" }

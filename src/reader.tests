@@ -35,6 +35,13 @@ pub fn read_notice(text: Str) -> Notice {
   Notice { parts, rows: rows_of(text) }
 }
 
+pub fn verse_lines(notices: [Text]) -> List<Text> {
+  notices
+    .flat_map(text => read_notice(text).parts)
+    .flat_map(part => part.paragraphs)
+    .flat_map(lines => lines)
+}
+
 pub fn couplets(paragraph: [Text]) -> List<Text> {
   paragraph.chunks(2).map(pair => pair.join(" ").lower_ascii())
 }

@@ -1,10 +1,4 @@
-import ./helpers { Reply, answer_for }
-
-fn record_after(seed: Int, replies: [Reply]) -> Record {
-  var shift = Night(seed)
-  for reply in replies { _ = shift.answer(answer_for(shift.case, reply)) }
-  Record.of(shift)
-}
+import ./helpers { Reply, night_after }
 
 test "a record reads back, however far the night got" (
   seed: Int,
@@ -12,13 +6,14 @@ test "a record reads back, however far the night got" (
   before: Seal,
 ) {
   hours = each(0..=8)
-  written = record_after(seed, replies[..hours])
+  written = Record.of(night_after(seed, replies[..hours]))
   expect (written is :dawn(_)) == (hours == 8)
   expect decode(written.encode("a", before), "a", before)?.0 == written
 }
 
 test "a record is refused if it's cut short or added to, or if any bit of it changes" {
-  contents = record_after(14, List.filled(each(2, 8), Reply.appeal)).encode("a", 0).into_bytes()
+  shift = night_after(14, List.filled(each(2, 8), Reply.appeal))
+  contents = Record.of(shift).encode("a", 0).into_bytes()
   expect decode(contents + ['\n'], "a", 0) is none
   for at in 0..contents.size {
     expect decode(contents[..at], "a", 0) is none
@@ -31,6 +26,6 @@ test "a record is refused if it's cut short or added to, or if any bit of it cha
 }
 
 test "a record is refused under another name, or after another night" {
-  contents = record_after(14, []).encode("a", 7)
+  contents = Record.of(Night(14)).encode("a", 7)
   expect decode(contents, "b", 7) is none and decode(contents, "a", 8) is none
 }

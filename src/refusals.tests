@@ -1,9 +1,10 @@
 // Tests the cabinets and the names that he refuses before a night begins.
 import server/scenarios { CommandResult, read_file, write_file }
+import ./helpers { whole_night }
 import ./main { with_tool }
 import ./player {
   all_files, expect_refused, filed_case, move_folder, next_arrears, remove_file, remove_sitting,
-  sit, verse_under, whole_night,
+  sit, verse_under,
 }
 import ./reader
 

@@ -1,12 +1,11 @@
 // Tests how one sitting follows another in a cabinet.
 import crc
 import server/scenarios { becomes_true, read_file, write_file }
-import ./helpers { Reply }
+import ./helpers { Reply, whole_night }
 import ./main { with_tool }
 import ./player {
   Ending, Line, all_files, expect_refused, filed_case, has_all_of, move_folder, names_in,
-  next_arrears, printed_case, remove_file, remove_sitting, sit, sit_after, unfiled_case,
-  whole_night, words_for,
+  next_arrears, printed_case, remove_file, remove_sitting, sit, sit_after, unfiled_case, words_for,
 }
 import ./reader { rows_of }
 
