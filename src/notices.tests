@@ -1,6 +1,6 @@
 import random
 import ./aurora { Move }
-import ./helpers { Reply, answer_for }
+import ./helpers { Reply, case_after }
 import ./reader { heard_sum }
 import ./lexicon
 
@@ -26,14 +26,10 @@ test "the announcement opens as the spec does, and cites two offenses" (seed: In
 
 // Returns the case after these replies, and the notice for each hour.
 fn play(seed: Int, replies: [Reply]) -> (Case, List<List<Section>>) {
-  var poet = Poet(random.stream(seed, 1)), played = Case(random.new(seed))
-  var written: List<List<Section>> = [write(edit poet, played)]
-  for reply in replies {
-    played.answer(answer_for(played, reply))
-    written.push(write(edit poet, played))
-  }
-
-  (played, written)
+  var poet = Poet(random.stream(seed, 1))
+  written =
+    List.filled_by(replies.size + 1, hour => write(edit poet, case_after(seed, replies[..hour])))
+  (case_after(seed, replies), written)
 }
 
 test "an excuse is quoted back two hours later" (seed: Int) {

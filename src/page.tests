@@ -1,5 +1,5 @@
 import random
-import ./helpers { Reply, answer_for }
+import ./helpers { Reply, case_after }
 import ./poet { Poet }
 import ./reader { Part, read_notice }
 
@@ -37,9 +37,9 @@ test "a limerick's short lines are set in" {
 }
 
 test "a notice shows every line that he composed, and no other" (seed: Int, replies: [Reply; 8]) {
-  var attendant = Poet(random.stream(seed, 1)), played = Case(random.new(seed))
+  var attendant = Poet(random.stream(seed, 1))
   for hour in 0..=8 {
-    if hour > 0 { played.answer(answer_for(played, replies[hour - 1])) }
+    played = case_after(seed, replies[..hour])
     sections = notices.write(edit attendant, played)
     expect read_notice(notice(played, sections)).parts == sections.map(section => Part {
       title: section.title.upper_ascii(),

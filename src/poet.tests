@@ -1,10 +1,9 @@
 import ./aurora { Answer, Apology, Color, Excuse, Move, Place }
 import ./case { Case, Register }
 import ./facts as phrased
-import ./helpers { Reply, all_offenses, answer_for }
+import ./helpers { Reply, all_offenses, answer_for, case_after, memory_of, night_after, offered }
 import ./ledger { Citation }
 import ./lexicon
-import ./memory { Memory }
 import ./money
 import ./night { Night }
 import ./reader { heard_colors, heard_price, heard_sum }
@@ -189,34 +188,26 @@ test "night after night, no stanza has a staler rhyme than it needs" {
   }
 }
 
-// Returns his memory of a night that was spent on one move.
-fn after_one_night(seed: Int) -> Memory {
-  var shift = Night(seed)
-  while not shift.case.is_closed() { _ = shift.answer(shift.case.offer(Move.all[seed % 4])) }
-  Memory { nights: [shift.remembered() else panic("it's dawn")] }
+// Returns a night that's mostly spent on one move. The later seeds follow a night of that move
+// alone, so that old excuses come up often, and the last twenty repeat one excuse.
+fn sample_night(seed: Int) -> Night {
+  var rng = random.stream(seed, 2), earlier = List<Night>()
+  favorite = Move.all[seed % 4]
+  if seed >= 1500 { earlier.push(night_after(seed / 3, offered([favorite; 8]))) }
+  moves = List.filled_by(8, _ => if rng.chance(0.7) { favorite } else { Move.all[rng.below(4)] })
+  replies = if seed < 2000 { offered(moves) } else { List.filled(8, Reply.repeated) }
+  night_after(seed, replies, memory_of(earlier))
 }
 
 test "every pattern in the book turns up in some night" {
   set_time_limit(120s)
-  var seen = Set<Int>()
+  var told = Set<Joke>()
   for seed in 0..2020 {
-    var rng = random.stream(seed, 2), poet = Poet(random.stream(seed, 1))
-    past = if seed < 1500 { Memory {} } else { after_one_night(seed / 3) }
-    var played = Case(random.stream(seed, 0), past)
-    favorite = Move.all[seed % 4]
-    _ = notices.write(edit poet, played)
-    while not played.is_closed() {
-      move = if rng.chance(0.7) { favorite } else { Move.all[rng.below(4)] }
-      played.answer(if seed < 2000 { played.offer(move) } else { answer_for(played, :repeated) })
-      _ = notices.write(edit poet, played)
-    }
-
-    seen.add_all(poet.spent)
+    told.extend(sample_night(seed).remembered()?.jokes else panic("it's dawn"))
   }
 
-  for at, pattern in book.patterns {
-    expect (pattern.lines[0][0], seen.has(at)) == (pattern.lines[0][0], true)
-  }
+  untold = book.patterns.filter(pattern => not told.has(pattern.joke()))
+  expect untold.map(pattern => "{pattern.passages[0]}: {pattern.lines[0][0]}") == []
 }
 
 fn positions_where(is_wanted: fn(Pattern) -> Bool) -> List<Int> {
@@ -237,9 +228,8 @@ fn register_of(passage: Str) -> Register? { Register.from_name(try passage.cut_l
 
 // `registers` has one for each hour, from ten o'clock.
 fn expect_registers(seed: Int, replies: [Reply], registers: [Register]) {
-  var played = Case(random.new(seed))
   for hour, register in registers {
-    if hour > 0 { played.answer(answer_for(played, replies[hour - 1])) }
+    played = case_after(seed, replies[..hour])
 
     // The first offense has a passage of its own.
     cited = played.ledger.citations[1..].count(citation => citation.hour == hour)
@@ -300,9 +290,9 @@ test "the subplot and its coda follow the answer in its last hour" (
   seed: Int,
   replies: [Reply; 8],
 ) {
-  var played = Case(random.new(seed)), asked = List<Text>(), outcome = ""
-  for reply in replies {
-    played.answer(answer_for(played, reply))
+  var asked = List<Text>(), outcome = ""
+  for at, reply in replies {
+    played = case_after(seed, replies[..=at])
     asked.append(passages_asked(played))
     if played.paper() == :resolution {
       is_meek = reply is :appeal | :chosen(_) | :repeated | :apologize
@@ -315,8 +305,7 @@ test "the subplot and its coda follow the answer in its last hour" (
 }
 
 test "the regulation in the verse is the one that the case finds" (seed: Int, replies: [Reply; 8]) {
-  var played = Case(random.new(seed))
-  for reply in replies { played.answer(answer_for(played, reply)) }
+  played = case_after(seed, replies)
   ruling = played.ruling() else panic("the aurora may always stay")
   found = passages_asked(played).filter(passage => passage.cut('.').0 is "ruling" | "order")
   expect found == ["ruling.{ruling.name}", "order.{ruling.name}"]
@@ -352,15 +341,13 @@ fn has_unfounded_count(line: Str, replies: [Reply]) -> Bool {
 }
 
 test "whichever pattern he picks, the case bears out his counts" (seed: Int, replies: [Reply; 8]) {
-  var played = Case(random.new(seed))
-  for at, reply in replies {
-    played.answer(answer_for(played, reply))
-    asked =
-      passages_asked(played).filter(name => recollections.any(start => name.starts_with(start)))
+  for hour in 1..=8 {
+    asked = passages_asked(case_after(seed, replies[..hour]))
+      .filter(name => recollections.any(start => name.starts_with(start)))
     for pattern in book.patterns {
       if not pattern.passages.any(name => asked.has(name)) { continue }
       for wordings in pattern.lines {
-        expect wordings.filter(line => has_unfounded_count(line, replies[..=at])) == []
+        expect wordings.filter(line => has_unfounded_count(line, replies[..hour])) == []
       }
     }
   }
