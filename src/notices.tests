@@ -162,13 +162,6 @@ test "the fine, read aloud, adds up from what the verse has cited" (
   expect played.ledger.fine == sum
 }
 
-test "every possible total is said correctly" {
-  for total in 13..=690 {
-    var poet = Poet(random.new(total))
-    expect heard_sum(poet.compose("fine.total", [facts.total(total)]).lines[0]) == total
-  }
-}
-
 test "the Sun is summoned in a sonnet that quotes the latest excuse" (
   seed: Int,
   replies: [Reply; 7],

@@ -121,11 +121,14 @@ test "every total is heard as itself, in whole pounds, however he words it" {
   patterns = book.patterns.filter(pattern => pattern.passages.has(passage))
   expect patterns.all(pattern => pattern.form.line_count() == 2)
 
-  couplets = patterns
-    .flat_map(pattern => all_stanzas(pattern, [phrased.total(total)]))
-    .map(lines => lines.join(" "))
+  couplets = patterns.flat_map(pattern => all_stanzas(pattern, [phrased.total(total)]))
   expect not couplets.is_empty()
-  expect couplets.filter(couplet => heard_sum(couplet) != total) == []
+  expect couplets.filter(lines => heard_sum(lines.join(" ")) != total) == []
+
+  // The fine has said all of it by the end of its first line.
+  if passage == "fine.total" {
+    expect couplets.filter(lines => heard_sum(lines[0]) != total) == []
+  }
 }
 
 // The search would quietly pass over an alternative that limps or has no rhyme.
