@@ -22,25 +22,26 @@ fn sitting_of(file_name: Str) -> Sitting? {
 // Whatever has such a name in a cabinet, he takes it for the work of a sitting.
 pub fn is_reserved(name: Str) -> Bool { sitting_of(name) is not none }
 
-// Returns the number of each night's last sitting.
-fn last_sittings(file_names: [Text]) -> Map<Int, Int> {
-  var found = Map<Int, Int>()
-  for file_name in file_names {
-    sitting = sitting_of(file_name) else continue
-    edit last = found.get_or_insert(sitting.night, sitting.number)
-    last = max(last, sitting.number)
-  }
-
-  found
+// What the names in a cabinet show of one night.
+data Listing {
+  // A case with no record counts here. It shows that a record has been lost, and he has to refuse
+  // rather than go on from the sitting before.
+  last: Sitting,
+  // Only a record can say that a night ended, so a case doesn't count here. The earliest is first.
+  recorded: List<Sitting>,
 }
 
-// Returns the sittings of each night that have a record, earliest first.
-fn recorded_sittings(file_names: [Text]) -> Map<Int, List<Sitting>> {
-  file_names
-    .filter(name => name.ends_with(".record"))
-    .filter_map(name => sitting_of(name))
-    .sorted_by(sitting => sitting.number)
-    .group_by(sitting => sitting.night)
+fn listings_by_night(file_names: [Text]) -> Map<Int, Listing> {
+  var listings = Map<Int, Listing>()
+  for file_name in file_names {
+    sitting = sitting_of(file_name) else continue
+    edit listing = listings.get_or_insert(sitting.night, Listing { last: sitting, recorded: [] })
+    if sitting.number > listing.last.number { listing.last = sitting }
+    if file_name.ends_with(".record") { listing.recorded.push(sitting) }
+  }
+
+  for _, edit listing in listings { listing.recorded.sort_by(sitting => sitting.number) }
+  listings
 }
 
 pub type Fault =
@@ -71,25 +72,27 @@ pub type Cabinet {
   pub readonly past: Memory,
   pub readonly adjourned: Adjournment?,
   present: Sitting,
-  seal: Seal,  // on the latest night that reached dawn
+  seal: Seal,  // on the latest night that reached dawn, or else the starting seal
 }
 
-fn Cabinet.read_record(self, sitting: Sitting) -> (Record, Seal) {
+// Returns the sitting's record and its seal. It has to follow the night that has the seal
+// `previous`.
+fn read_record(folder: Path, sitting: Sitting, previous: Seal) -> (Record, Seal) {
   name = sitting.record_name()
-  contents = io.read("{@folder}/{name}") catch e {
+  contents = io.read("{folder}/{name}") catch e {
     fail Spoiled { night: sitting.night, fault: :unreadable(e) }
   }
 
-  record.decode(contents, name, @seal)
+  record.decode(contents, name, previous)
     else fail Spoiled { night: sitting.night, fault: :damaged(name) }
 }
 
 // A night ends only once, so none of its records but the latest may say that it reached dawn.
-fn Cabinet.check_ends_once(self, recorded: [Sitting]) {
+fn check_ends_once(folder: Path, recorded: [Sitting], previous: Seal) {
   latest = recorded.last() else return
   for earlier in recorded[..recorded.size - 1] {
     // He doesn't need an earlier record, so one that he can't read doesn't matter.
-    (found, _) = @read_record(earlier) catch _ { continue }
+    (found, _) = read_record(folder, earlier, previous) catch _ { continue }
     if found is :dawn(_) {
       fail Spoiled {
         night: latest.night,
@@ -101,37 +104,28 @@ fn Cabinet.check_ends_once(self, recorded: [Sitting]) {
 
 // Goes by the record of each night's last sitting.
 fn survey(take folder: Path) -> Cabinet {
-  file_names = io.list_names(folder)
-  sittings = last_sittings(file_names)
-  recorded = recorded_sittings(file_names)
-  var opened = Cabinet {
-    folder,
-    past: Memory {},
-    adjourned: none,
-    present: Sitting { night: 1, number: 1 },
-    seal: 0,
-  }
+  listings = listings_by_night(io.list_names(folder))
+  var past = Memory {}, seal = record.starting_seal
 
   // If any night is numbered beyond their count, one of these is missing.
-  for night in 1..=sittings.size {
-    number = sittings.get(night) else fail Spoiled { night, fault: :missing }
-    opened.check_ends_once(recorded.get(night) else [])
-    (found, seal) = opened.read_record(Sitting { night, number })
-    match found {
-      :dawn(finished) => {
-        opened.past.nights.push(finished)
-        opened.present = Sitting { night: night + 1, number: 1 }
-        opened.seal = seal
+  for night in 1..=listings.size {
+    listing = listings.get(night) else fail Spoiled { night, fault: :missing }
+    check_ends_once(folder, listing.recorded, seal)
+    match read_record(folder, listing.last, seal) {
+      (:dawn(finished), next_seal) => {
+        past.nights.push(finished)
+        seal = next_seal
       }
-      :adjourned(adjournment) => {
-        if night < sittings.size { fail Spoiled { night, fault: :cut_short } }
-        opened.adjourned = adjournment
-        opened.present = Sitting { night, number: number + 1 }
+      (:adjourned(adjourned), _) => {
+        if night < listings.size { fail Spoiled { night, fault: :cut_short } }
+        present = Sitting { night, number: listing.last.number + 1 }
+        return Cabinet { folder, past, adjourned, present, seal }
       }
     }
   }
 
-  opened
+  present = Sitting { night: past.tonight(), number: 1 }
+  Cabinet { folder, past, adjourned: none, present, seal }
 }
 
 // Makes the folder if it's missing.

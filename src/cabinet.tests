@@ -144,7 +144,10 @@ test "whatever its sittings left, a night never goes on past an ending" {
   (last, last_trace) = left.last() else return
 
   io.make_folders("c")
-  if night == 2 { leave(:dawn, Sitting { night: 1, number: 2 }, 0) }
+  if night == 2 {
+    leave(:dawn, Sitting { night: 1, number: 2 }, record.starting_seal)
+  }
+
   before = open("c")
   earlier_fines = before.past.nights.map(earlier => Int(earlier.fine))
   for (sitting, trace) in left { leave(trace, sitting, before.seal) }
@@ -220,7 +223,7 @@ fn apply(event: Event) {
     :add_shopping_list => Fs.files["c/shopping.txt"] = []
     :add_strangers_ending => {
       io.make_folders("c")
-      leave(:dawn, Sitting { night: 1, number: 1 }, 0)
+      leave(:dawn, Sitting { night: 1, number: 1 }, record.starting_seal)
     }
     :remove_cabinet => io.remove_tree("c")
   }

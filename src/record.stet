@@ -17,6 +17,10 @@ pub Record is Json { is_saved = true }
 // has been changed or renamed, or follows some other night.
 pub type Seal = u32
 
+// Stands in for the seal on the night before the first, as there's no such night. Any number would
+// have done, but the records in every cabinet now depend on this one.
+pub const starting_seal: Seal = 0
+
 pub fn Record.of(shift: Night) -> Record {
   if shift.remembered() is some(finished) { return :dawn(finished) }
   :adjourned(Adjournment { seed: shift.seed, answers: shift.case.turns.map(turn => turn.answer) })
