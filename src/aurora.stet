@@ -5,51 +5,21 @@
 
 pub type Move = appeal | apologize | color | spread
 
-pub table Excuse | quote: Str                         | offense: Str {
-  loading        | "you were only dropping off"       | "tipping protons after dark"
-  wind           | "you were blown here by the wind"  | "drifting with the handbrake off"
-  airborne       | "you had never touched the ground" | "hovering to dodge a fee"
-  ancient        | "you were here before the lines"   | "overstaying since the Flood"
-  sister         | "it was all your sister's fault"   | "slandering the Southern Lights"
-  breakdown      | "you had simply broken down"       | "flashing hazards at the Moon"
-  friend         | "you were waiting for a friend"    | "loitering with bright intent"
-  sign           | "you had failed to see the sign"   | "shining in a reckless way"
-  change         | "you had gone to get some change"  | "tendering a shooting star"
-  god            | "you were just an Act of God"      | "trading on a famous name"
-  charged        | "you were charged before you came" | "using physics on the staff"
-  diplomat       | "you had diplomatic plates"        | "posing as a Nordic state"
-}
-
-// The excuse in the aurora's own words.
-pub table plea(excuse: Excuse) -> Str {
-  :loading   => "I am only dropping off."
-  :wind      => "I was blown here by the solar wind."
-  :airborne  => "I have never actually touched the ground."
-  :ancient   => "I was here before the lines were painted."
-  :sister    => "It is all the fault of my sister, Australis."
-  :breakdown => "I have broken down. These are my hazard lights."
-  :friend    => "I am waiting for a friend. He is a comet."
-  :sign      => "I didn't see the sign."
-  :change    => "I had only gone to get some change."
-  :god       => "I am just an Act of God."
-  :charged   => "My particles were charged before I came."
-  :diplomat  => "I have Norwegian diplomatic plates."
-}
-
-// The word of its plea that the player chooses an excuse by.
-pub table keyword(excuse: Excuse) -> Str {
-  :loading   => "dropping"
-  :wind      => "wind"
-  :airborne  => "ground"
-  :ancient   => "lines"
-  :sister    => "sister"
-  :breakdown => "broken"
-  :friend    => "comet"
-  :sign      => "sign"
-  :change    => "change"
-  :god       => "god"
-  :charged   => "particles"
-  :diplomat  => "plates"
+// The plea is the excuse in the aurora's own words, and the quote is in his. The keyword is the
+// word of its plea that the player chooses it by.
+pub table Excuse | keyword: Str | plea: Str                                         | quote: Str                         | offense: Str {
+  loading        | "dropping"   | "I am only dropping off."                         | "you were only dropping off"       | "tipping protons after dark"
+  wind           | "wind"       | "I was blown here by the solar wind."             | "you were blown here by the wind"  | "drifting with the handbrake off"
+  airborne       | "ground"     | "I have never actually touched the ground."       | "you had never touched the ground" | "hovering to dodge a fee"
+  ancient        | "lines"      | "I was here before the lines were painted."       | "you were here before the lines"   | "overstaying since the Flood"
+  sister         | "sister"     | "It is all the fault of my sister, Australis."    | "it was all your sister's fault"   | "slandering the Southern Lights"
+  breakdown      | "broken"     | "I have broken down. These are my hazard lights." | "you had simply broken down"       | "flashing hazards at the Moon"
+  friend         | "comet"      | "I am waiting for a friend. He is a comet."       | "you were waiting for a friend"    | "loitering with bright intent"
+  sign           | "sign"       | "I didn't see the sign."                          | "you had failed to see the sign"   | "shining in a reckless way"
+  change         | "change"     | "I had only gone to get some change."             | "you had gone to get some change"  | "tendering a shooting star"
+  god            | "god"        | "I am just an Act of God."                        | "you were just an Act of God"      | "trading on a famous name"
+  charged        | "particles"  | "My particles were charged before I came."        | "you were charged before you came" | "using physics on the staff"
+  diplomat       | "plates"     | "I have Norwegian diplomatic plates."             | "you had diplomatic plates"        | "posing as a Nordic state"
 }
 
 pub table Apology | manner: Str                         | offense: Str {

@@ -298,13 +298,13 @@ fn expect_old_excuses(visits: [Visit]) -> List<Int> {
       if reply is not :appeal | :chosen(_) | :repeated { continue }
 
       plea: Text = match reply {
-        :chosen(named) => aurora.plea(named)
+        :chosen(named) => named.plea
         :repeated => given.last() else offered
         else => offered
       }
 
       (first, is_repeat) = (first_given.get(plea), given.has(plea))
-      excuse = Excuse.all.first_where(row => aurora.plea(row) == plea) else panic("no such plea")
+      excuse = Excuse.all.first_where(row => row.plea == plea) else panic("no such plea")
       reaction = read_notice(notice).parts[0].paragraphs[0][..2]
       expect is_from(reaction, "appeal.{excuse.name}") == (first is none and not is_repeat)
       expect is_from(reaction, "again.{excuse.name}") == (first is not none and not is_repeat)

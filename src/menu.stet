@@ -40,11 +40,11 @@ fn color_named(name: Str) -> Color? {
 }
 
 fn choose_excuse(word: Str) -> Choice {
-  if Excuse.all.first_where(excuse => aurora.keyword(excuse) == word) is some(chosen) {
+  if Excuse.all.first_where(excuse => excuse.keyword == word) is some(chosen) {
     return :answer(:appeal(chosen))
   }
 
-  words = Excuse.all.map(excuse => aurora.keyword(excuse)).join(" ")
+  words = Excuse.all.map(excuse => excuse.keyword).join(" ")
   :retry("His form has room after \"appeal\" for just one of these:\n{words}")
 }
 
@@ -54,7 +54,7 @@ fn phrase_of(line: Str) -> Text {
 }
 
 spec fn is_choice_of(phrase: Str, excuse: Excuse) -> Bool {
-  phrase.cut(' ') is ("appeal" | "1", some(rest)) and rest == aurora.keyword(excuse)
+  phrase.cut(' ') is ("appeal" | "1", some(rest)) and rest == excuse.keyword
 }
 
 pub fn interpret(case: Case, line: Str) -> Choice {

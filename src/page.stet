@@ -31,7 +31,7 @@ fn account_row(label: Str, amount: Str) -> Text {
 // The answer as it's offered on the menu, and recorded on the notice.
 pub fn describe(answer: Answer) -> Text {
   match answer {
-    :appeal(excuse) => "Appeal: \"{aurora.plea(excuse)}\""
+    :appeal(excuse) => "Appeal: \"{excuse.plea}\""
     :apologize(apology) => "Apologize, {apology.manner}."
     :color(color) => "Change color to {color.name}."
     :spread(place) => "Spread over {place.title}."
@@ -127,7 +127,7 @@ pub fn schedules(case: Case) -> Text {
   for hour in 1..=case.hour() {
     excuse = case.excuse_at(hour) else continue
     note = if case.past.first_heard(excuse) is some(night) { " (first: night {night})" } else { "" }
-    text.add("{time(hour).pad_end(10)}\"{aurora.plea(excuse)}\"{note}\n")
+    text.add("{time(hour).pad_end(10)}\"{excuse.plea}\"{note}\n")
   }
 
   if case.excuses().is_empty() { text.add("No excuse was offered.\n") }

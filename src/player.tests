@@ -3,7 +3,6 @@ import server/scenarios {
   CommandResult, HostProcess, becomes_true, main_host, read_file, run_command, start_command,
   write_file,
 }
-import ./aurora
 import ./helpers { Reply, whole_night }
 import ./menu
 import ./night { Night }
@@ -50,9 +49,8 @@ pub fn words_for(seed: Int, session: [Line]) -> List<Text> {
   for line in session {
     words: Text = match line {
       :reply(:named(color)) => color.name
-      :reply(:chosen(excuse)) => "appeal {aurora.keyword(excuse)}"
-      :reply(:repeated) =>
-        case.excuses().last().map(latest => "1 {aurora.keyword(latest)}") else "1"
+      :reply(:chosen(excuse)) => "appeal {excuse.keyword}"
+      :reply(:repeated) => case.excuses().last().map(latest => "1 {latest.keyword}") else "1"
       :reply(move) => "{move}"
       :nonsense => "what"
     }
