@@ -14,14 +14,16 @@ import ./stanza { Form }
 // Each of a pattern's lines is a list of the ways to word it. Their blanks are still empty.
 pub data Pattern { passages: List<Text>, form: Form, lines: List<List<Text>> }
 
-// What he knows a pattern by from night to night, or one of the endings that a line of it can have.
+// What he knows a pattern by from night to night, or one of the rhymes that he can choose in it.
 // It's made from the words, so adding verse to the book doesn't upset what he remembers.
 pub type Joke = u32
 
 pub fn Pattern.joke(self) -> Joke { crc.crc32(0, @lines[0][0]) }
 
-// Wordings that end in the same word are the same joke, with a small change.
-pub fn Pattern.ending_joke(self, line: Str) -> Joke {
+// Returns the rhyme that he chooses by wording line number `at` as `line`, or none if the pattern
+// leaves him no choice there. Wordings that end in the same word have the same rhyme.
+pub fn Pattern.chosen_rhyme(self, at: Size, line: Str) -> Joke? {
+  if @lines[at].size == 1 { return none }
   crc.crc32(@joke(), lexicon.words(line).last() else panic("a line of verse has words"))
 }
 

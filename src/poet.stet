@@ -13,7 +13,7 @@ pub data Fact { blank: Blank, phrasings: List<Text> }
 pub type Poet {
   rng: random.Rng,
   spent: Set<Int>,  // the positions in the book of the patterns that he has used tonight
-  tellings: Map<Joke, Int> = Map(),  // on earlier nights
+  tellings: Map<Joke, Int> = Map(),  // how often he told each joke on earlier nights
   pub readonly told: List<Joke> = [],  // tonight
 }
 
@@ -21,7 +21,7 @@ pub fn Poet.new(take rng: random.Rng, take tellings: Map<Joke, Int> = Map()) -> 
   Poet { rng, spent: Set(), tellings }
 }
 
-fn Poet.times_told(self, joke: Joke) -> Int { @tellings.get(joke) else 0 }
+fn Poet.tellings_of(self, joke: Joke) -> Int { @tellings.get(joke) else 0 }
 
 pub fn capitalized(phrase: Str) -> Text {
   initial = phrase.first_chars(1)
@@ -53,21 +53,20 @@ fn find_rhymes(form: Form, candidates: [List<Text>], chosen: List<Text>) -> Stan
   none
 }
 
-// `uses` counts the times that earlier nights chose this line's rhyme, in this pattern.
-data Candidate { line: Text, uses: Int }
+// `tellings` are those of the rhyme that this line would choose, and 0 if it chooses none.
+data Candidate { line: Text, tellings: Int }
 
-// Returns the wordings of the pattern's line number `at` that scan, with the least used rhyme
+// Returns the wordings of the pattern's line number `at` that scan, with the least told rhyme
 // first.
 fn Poet.candidates(edit self, pattern: Pattern, at: Size, facts: [Fact]) -> List<Candidate> {
-  wordings = pattern.lines[at]
-  var lines = scanning_lines(pattern.form, at, wordings, facts)
+  var lines = scanning_lines(pattern.form, at, pattern.lines[at], facts)
   @rng.shuffle(edit lines)
   var found = lines.map(line => {
-    uses = if wordings.size > 1 { @times_told(pattern.ending_joke(line)) } else { 0 }
-    Candidate { line, uses }
+    tellings = pattern.chosen_rhyme(at, line).map(rhyme => @tellings_of(rhyme)) else 0
+    Candidate { line, tellings }
   })
 
-  found.sort_by(candidate => candidate.uses)
+  found.sort_by(candidate => candidate.tellings)
   found
 }
 
@@ -76,10 +75,10 @@ fn Poet.draft(edit self, pattern: Pattern, facts: [Fact]) -> Stanza? {
 
   // A fresh line may rhyme only with a stale one. So he tries the whole stanza with his freshest
   // rhymes, and lets in staler ones only as he has to.
-  limits = Set.of(by_line.flat_map(choices => choices.map(choice => choice.uses)))
+  limits = Set.of(by_line.flat_map(choices => choices.map(choice => choice.tellings)))
   for limit in limits.keys().sorted() {
     allowed = by_line.map(
-      choices => choices.filter(choice => choice.uses <= limit).map(choice => copy choice.line)
+      choices => choices.filter(choice => choice.tellings <= limit).map(choice => copy choice.line)
     )
     if find_rhymes(pattern.form, allowed, []) is some(found) { return found }
   }
@@ -118,7 +117,7 @@ fn Poet.freshest(self, passage: Str) -> List<Int> {
     if pattern.passages.any(name => name == passage) and not @spent.has(at) { fresh.push(at) }
   }
 
-  memory.least_used(fresh, at => @times_told(book.patterns[at].joke()))
+  memory.least_used(fresh, at => @tellings_of(book.patterns[at].joke()))
 }
 
 // Composes a stanza on one of the passage's patterns that he hasn't used tonight, and of those, on
@@ -141,8 +140,8 @@ pub fn Poet.compose(edit self, passage: Str, facts: [Fact] = []) -> Stanza {
   pattern = book.patterns[chosen]
   drafted = @draft(pattern, facts) else panic("a pattern for {passage} won't rhyme and scan")
   @told.push(pattern.joke())
-  for at, wordings in pattern.lines {
-    if wordings.size > 1 { @told.push(pattern.ending_joke(drafted.lines[at])) }
+  for at, line in drafted.lines {
+    if pattern.chosen_rhyme(at, line) is some(rhyme) { @told.push(rhyme) }
   }
 
   drafted
