@@ -48,6 +48,17 @@ fn choose_excuse(word: Str) -> Choice {
   :retry("His form has room after \"appeal\" for just one of these:\n{words}")
 }
 
+fn choose_color(case: Case, name: Str) -> Choice {
+  match color_named(name) {
+    some(color) if color == case.color() => :retry("You are {color.name} already.")
+    some(color) => :answer(:color(color))
+    none => {
+      names = Color.all.map(color => color.name).join(", ")
+      :retry("His form has boxes only for these: {names}.")
+    }
+  }
+}
+
 fn phrase_of(line: Str) -> Text {
   spaced = line.lower_ascii().words().list().join(" ")
   spaced.trim_suffix(".").trim_end().replace("colour", "color")
@@ -81,16 +92,13 @@ pub fn interpret(case: Case, line: Str) -> Choice {
     return choose_excuse(rest)
   }
 
-  // What's left may be a color, alone or as in "change color to red".
-  (before, last_word) = phrase.cut_last(' ')
-  asks_for_color = move_named(before.trim_suffix(" to")) == :color
-  if last_word is not none and not asks_for_color { return :retry(help) }
+  if color_named(phrase) is not none { return choose_color(case, phrase) }
 
-  if color_named(last_word else before) is some(color) {
-    if color == case.color() { return :retry("You are {color.name} already.") }
-    return :answer(:color(color))
+  // What's left may ask for a color, as "3 red" and "change color to red" do.
+  if phrase.cut_last(' ') is (request, some(name))
+      and move_named(request.trim_suffix(" to")) == :color {
+    return choose_color(case, name)
   }
 
-  names = Color.all.map(color => color.name).join(", ")
-  :retry(if asks_for_color { "His form has boxes only for these: {names}." } else { help })
+  :retry(help)
 }
