@@ -39,8 +39,6 @@ pub fn Night.answer(edit self, answer: Answer) -> Text uses nothing {
   notice
 }
 
-pub fn Night.correspondence(self) -> Text { "{page.cover(@case, @seed)}\n{@served.join("\n")}" }
-
 // What a sitting opens with, whether the night is new or was adjourned.
 pub fn Night.latest_notice(self) -> Text {
   "{page.cover(@case, @seed)}\n{@served[@served.size - 1]}"
@@ -52,7 +50,7 @@ pub fn Night.case_file(self) -> Text uses nothing {
   claim result
     == page.cover(@case, @seed) + "\n" + @served.join("\n") + "\n" + page.schedules(@case)
 
-  "{@correspondence()}\n{page.schedules(@case)}"
+  "{page.cover(@case, @seed)}\n{@served.join("\n")}\n{page.schedules(@case)}"
 }
 
 // Returns what he'll remember of this night, or none before dawn.
