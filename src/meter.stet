@@ -51,6 +51,9 @@ fn scans_from(syllables: [Stress], meter: Meter, lead: Lead) -> Bool {
 }
 
 pub fn scans(syllables: [Stress], meter: Meter) -> Bool {
+  // The first three claims follow from the last as `is_in_meter` stands. They stay because they
+  // name the harms without it, so they would catch a slip that was made both there and in the code.
+
   // No line is a foot too long or too short.
   claim if result {
     match meter.foot {

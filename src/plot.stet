@@ -150,7 +150,10 @@ pub spec fn follows(drawn: Plot, past: Memory) -> Bool {
 }
 
 pub fn draw(edit rng: random.Rng, past: Memory = Memory {}) -> Plot {
+  // A running order has nine papers whatever `answer_count` is, so this claim ties the two
+  // together.
   claim result.papers.size == answer_count + 1
+
   claim is_running_order(result.papers)
   claim every ruling: Ruling { result.rulings.has(ruling) }
   claim follows(result, past)
