@@ -45,7 +45,8 @@ test "two listed words rhyme just if they share a row, and aren't joined by =" {
 
 test "only a line's last word makes its rhyme" {
   expect not rhymes("green curtain", each("the machine", "machine in Heaven"))
-  expect rhymes("Bay Twenty-Two", "you") and not rhymes("Bay Twenty-Two", "plenty")
+  expect rhymes("Bay Twenty-Two", "you")
+  expect rhymes("green-blue", "you") and not rhymes("green-blue", "machine")
 }
 
 // The meter would let a word with no stress go almost anywhere.

@@ -109,7 +109,6 @@ defaced taste
 delightful frightful
 denise police
 did lid
-dirty thirty
 disguise eyes lies size unwise
 disgust just
 disperse hearse reverse=verse worse
@@ -121,12 +120,10 @@ dropped stopped
 drove grove hove mauve stove
 duck truck
 east leased=least
-eighty weighty
 eleven heaven seven
 act exact fact tact
 faint paint saint
 field yield
-fifty thrifty
 file pile smile while
 fine line mine nine shine sign whine
 first rehearsed
@@ -135,7 +132,6 @@ foot put
 forgave waive
 form warm
 forth north
-forty sporty
 full pull
 gates plates states
 gazed raised
@@ -169,14 +165,12 @@ pets regrets
 laugh photograph scarf staff
 pipe swipe
 plans vans
-plenty twenty
 ring spring thing wing
 rude viewed
 sail=sale scale veil
 sank swank tank
 seal wheel
 shape tape
-shelve twelve
 six sticks
 stop top
 switch which

@@ -175,12 +175,12 @@ THINKS TIGHT TORE TUG V VAL.id VOUCHED WAG.es WARM WAVED what.EV.er WHINE WHIRRE
 WORKED YIELD ~you'll
 
 # The fine
-AC.cu.rate a.GREED a.LIVE ap.PEAL ap.PEND a.TONES at.TEND BALL.~points BLA.zoned BLESS BLOT BREATH
-CAR.ry CHEAP DAY.~break DEATH DEBT.or DEED DEEP DIRT.y ~dis.o.BE.dience ECH.o FELT FIN.est FIN.gers
+a.GREED a.LIVE ap.PEAL ap.PEND a.TONES at.TEND BALL.~points BLA.zoned BLESS BLOT BREATH
+CAR.ry CHEAP DAY.~break DEATH DEBT.or DEED DEEP ~dis.o.BE.dience ECH.o FELT FIN.est FIN.gers
 for.GAVE GOES HELP IN.fi.nite ju.LY KNEEL LESS MAKES MON.ey NIGHT'S OTH.ers OWE PAL.try PAR.don
-PLEN.ty pre.SENTS PROVED RATE REF.er.ence re.MIT RHYL SAD SALE SCALE SHELVE SHIPS SHOOK SKY'S SOFT
-SPHERES SPORT.y STAND STICKS STIFF sub.LIME SUMS SUN.dry TEND THRIFT.y TO.tal TO.tal's to.WARD TROY
-~un.der.LINED WAIT WAIVE WEIGH WEIGHT.y ~who'd
+pre.SENTS PROVED RATE REF.er.ence re.MIT RHYL SAD SALE SCALE SHIPS SHOOK SKY'S SOFT
+SPHERES STAND STICKS STIFF sub.LIME SUMS SUN.dry TO.tal TO.tal's to.WARD TROY
+~un.der.LINED WAIT WAIVE WEIGH ~who'd
 
 # The summons
 AN.swered ap.PEAR a.RISE BED BIRTH BLACK BOOKS CIV.il.ly com.PEL con.SID.ers COUN.ty DAD DAWN DAWNS
@@ -195,7 +195,7 @@ SUM.moned SYD.ney TAUGHT TEN.der.ness TRAD.er TUES.day un.WISE VAUX.hall WHETH.e
 AGE AN.y.~thing ap.PEARS ap.PEN.dix AR.gued a.SLEEP as.SORT.ed BANGED BATS be.HAVED BLACK.~bird's
 BLANK BREAD C CHAIR CHARG.ing CHECK CHIEF CIR.cus CLEAR CLERK CLOWN COL.ored con.DUCTS de.FACE
 dis.PROVED DOUGH e.LEC.tric EMP.ty ES.cort ex.EMPT ex.EMPTS ex.HIB.it F FADE FEES FIND.er FIX.ture
-FLAGS FOLD.ed GAIN GRADE GREAT GRIME GUEST HARM.less HERE'S HID.den I.tem KEEP.er's LAMP LATE.ly
+FLAGS FOLD.ed GAIN GRADE GREAT GRIME GUEST HARM.less HERE'S HID.den I.tem KEEP.er's LAMP
 LEAK LESS.er LIGHT.ing LIST.ed LOCK MAN'S MOTH NECK NEEDS OR.der.ly PAGE PAR.ent PASS.es PROP.er.ty
 RA.di.~a.tor re.MAIN re.MOVED re.TAINED ROOST.ing SAVED SEC.tion SER.vice SITE SIZE SPRING START.ed
 TAG TENT TERMS ~they'd THICK THIN TIMES ~ump.~teen un.TIL VAN.dal.~ized VOL.umes WANT
@@ -228,5 +228,5 @@ SPADE TAIL TOUR.ing un.LESS WAGS
 
 # Repeated excuses
 BARE.ly be.GUN BLOCK CAN.yon CAR.bon CLIFF COF.fee ~dis.ap.POINT.ed DIT.to DRIV.en
-em.BAR.rassed FAR.ther GREAT.est HARD.er HITS MAP MU.sic PART.ed PRESS re.PEATS re.SET SAY.ing SHAP.ing
+em.BAR.rassed GREAT.est HARD.er HITS MAP MU.sic PART.ed PRESS re.PEATS re.SET SAY.ing SHAP.ing
 SHOP SITS SWORN THUMBED TONES TOUCH WHIT.by WORN
